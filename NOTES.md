@@ -1,0 +1,19 @@
+# Notes
+
+## Open questions about the spec
+- **Does a rejected row end the run?** It does here, and nothing is written. A server that has
+  leaked one row may have left out the right one, so carrying on could give stale features.
+- **What if two snapshots disagree about one entity at one time?** The folder is refused. Choosing
+  the newer file could leak a correction that was made after the event. Exact repeats are fine.
+- **Is there one feature table or several?** One. Every snapshot has the same columns, and a label
+  gets one whole row. An empty cell in that row isn't filled in from an older row.
+- **Are missing features a failure?** No. They're marked and reported, and the exit code is 0.
+
+## Rules that must always hold
+1. An event never sees a feature from after its own time, or from another entity.
+2. An event gets the latest feature that was known at its time.
+3. No label is dropped, changed or moved. One with no feature is marked missing and reported.
+4. A response is rejected as it arrives if it has a row stamped after the requested time, or if its
+   rows aren't in entity-then-time order.
+5. A run never leaves half a training file, and never overwrites its own inputs.
+6. The Python module can read the snapshot folder, and none of the team's other files.

@@ -1,0 +1,123 @@
+"""Serves feature rows from a folder of snapshot files, using only the standard library.
+
+A snapshot is a CSV file with the columns `entity` and `time`, and one for each feature. Times are
+whole nanoseconds since 1970 once they have been read.
+"""
+import bisect
+import csv
+import datetime
+import functools
+import os
+import re
+
+KEY_COLUMNS = ("entity", "time")
+
+EPOCH = datetime.datetime(1970, 1, 1, tzinfo=datetime.timezone.utc)
+SECOND = datetime.timedelta(seconds=1)
+TIME_PATTERN = re.compile(
+    r"(\d{4}-\d\d-\d\d)[Tt ]((?:[01]\d|2[0-3]):\d\d:\d\d)(?:\.(\d{1,9}))?([Zz]|[+-]\d\d(?::?[0-5]\d)?)",
+    re.ASCII,
+)
+
+# By default the csv module refuses a cell of over 128 KB, such as a long embedding.
+csv.field_size_limit(2**31 - 1)
+
+
+class SnapshotError(Exception):
+    """The folder can't be served. The message says where and why."""
+
+
+@functools.lru_cache(maxsize=4096)  # The rows of one snapshot often share a time.
+def parse_time(text):
+    """Returns an RFC 3339 time as nanoseconds since 1970, or None if it isn't one."""
+    match = TIME_PATTERN.fullmatch(text)
+    if not match:
+        return None
+
+    # The fraction is added separately, because datetime would drop its last three digits.
+    date, clock, fraction, offset = match.groups(default="")
+    try:
+        moment = datetime.datetime.fromisoformat(f"{date}T{clock}{offset.upper()}")
+    except ValueError:
+        return None
+    return (moment - EPOCH) // SECOND * 10**9 + int(fraction.ljust(9, "0"))
+
+
+def snapshot_names(folder):
+    try:
+        names = os.listdir(folder)
+    except OSError as error:
+        raise SnapshotError(f"{folder}: {error.strerror}") from error
+
+    snapshots = sorted(name for name in names if name.lower().endswith(".csv") and not name.startswith("."))
+    if not snapshots:
+        raise SnapshotError(f"{folder}: there are no .csv files in it")
+    return snapshots
+
+
+class FeatureServer:
+    """Loads every snapshot once. Nothing changes after that, so threads can share a server."""
+
+    def __init__(self, folder):
+        self.feature_names = None
+        tables = {}
+        for name in snapshot_names(folder):
+            self._load_file(os.path.join(folder, name), tables)
+
+        # For each entity, its (time, values) pairs from oldest to newest.
+        self._histories = {entity: sorted(table.items()) for entity, table in tables.items()}
+
+    def rows_as_of(self, requests):
+        """Takes a dict from entity to time, and yields each entity's rows up to and including that time.
+
+        The rows are (entity, time, values), in entity-then-time order.
+        """
+        for entity in sorted(requests):
+            history = self._histories.get(entity, [])
+            end = bisect.bisect_right(history, requests[entity], key=lambda row: row[0])
+            for time, values in history[:end]:
+                yield entity, time, values
+
+    def _load_file(self, path, tables):
+        try:
+            with open(path, encoding="utf-8-sig", newline="") as file:
+                reader = csv.reader(file, strict=True)
+                self._load_rows((cells for cells in reader if cells), tables)
+        except OSError as error:
+            raise SnapshotError(f"{path}: {error.strerror}") from error
+        except UnicodeDecodeError as error:
+            raise SnapshotError(f"{path}: it isn't UTF-8") from error
+        except (csv.Error, SnapshotError) as error:
+            raise SnapshotError(f"{path}: line {max(reader.line_num, 1)}: {error}") from error
+
+    def _load_rows(self, rows, tables):
+        header = next(rows, [])
+        entity_column, time_column, *feature_columns = self._find_columns(header)
+        for cells in rows:
+            if len(cells) != len(header):
+                raise SnapshotError(f"expected {len(header)} cells, but found {len(cells)}")
+
+            entity, time = cells[entity_column], parse_time(cells[time_column])
+            if not entity:
+                raise SnapshotError("the entity is empty")
+            if time is None:
+                raise SnapshotError("expected a time such as 2026-03-01T09:30:00Z")
+
+            values = tuple([cells[column] for column in feature_columns])
+            if tables.setdefault(entity, {}).setdefault(time, values) != values:
+                raise SnapshotError(f"{entity!r} already has different values at {cells[time_column]}")
+
+    def _find_columns(self, header):
+        """Returns the positions of the entity, the time and each feature. The first file names the features."""
+        for name in KEY_COLUMNS:
+            if name not in header:
+                raise SnapshotError(f"there's no column named {name}")
+        if len(set(header)) != len(header):
+            raise SnapshotError("two columns have the same name")
+
+        names = [name for name in header if name not in KEY_COLUMNS]
+        if self.feature_names is None:
+            self.feature_names = names
+        elif set(names) != set(self.feature_names):
+            raise SnapshotError(f"its features are {names}, but earlier snapshots have {self.feature_names}")
+        return [header.index(name) for name in (*KEY_COLUMNS, *self.feature_names)]

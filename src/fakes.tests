@@ -1,0 +1,18 @@
+// Helpers that several modules' tests share.
+import ./features { Features, Row, Server }
+import ./instants { Instant }
+
+pub fn row(entity: Str, time: Instant) -> Row {
+  Row { entity, time, values: ["{entity}@{time}", ""] }
+}
+
+// Stands in front of the Python server, and answers every request with the same rows.
+pub data CannedServer { rows: List<Row> }
+
+pub CannedServer is Features {
+  forward load, feature_names
+
+  fn rows_as_of(self, _server: Server, _requests: features.Requests) -> Features.rows_as_of {
+    :ok(@rows)
+  }
+}

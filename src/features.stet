@@ -1,0 +1,43 @@
+// The port to the Python feature server, and the rules that each of its responses has to meet.
+// features.py answers it.
+import glue
+import grants
+import ./instants { Instant }
+
+// What was known about an entity from this time on. There's one value for each feature.
+pub data Row { entity: Text, time: Instant, values: List<Text> }
+
+// For each entity, the last time that its rows may be stamped with.
+pub type Requests = Map<Text, Instant>
+
+// The feature tables, which stay loaded in Python until this is dropped.
+pub foreign type Server
+
+// How long these take depends on the size of the snapshots, so they have no time limit.
+pub port Features {
+  Server.load(snapshots: grants.Readable) within forever -> ok(Server) | failed(glue.LibraryError)
+  Server.feature_names(self) readonly -> List<Text>
+
+  // Returns each requested entity's rows, up to and including its requested time.
+  Server.rows_as_of(self, requests: Requests) readonly within forever -> List<Row>
+    guarded claim if result is :ok(rows) { rows.all(row => row.was_requested(requests)) }
+    guarded claim if result is :ok(rows) { is_in_order(rows) }
+}
+
+pub fn Row.was_requested(self, requests: Requests) -> Bool {
+  requests.get(@entity) is some(requested_time) and @time <= requested_time
+}
+
+// Entities are ordered by their UTF-8 bytes. Two rows that tie are out of order, since neither
+// would be the latest.
+pub fn Row.precedes(self, other: Row) -> Bool {
+  @entity < other.entity or (@entity == other.entity and @time < other.time)
+}
+
+pub fn is_in_order(rows: [Row]) -> Bool {
+  for at in 1..rows.size {
+    if not rows[at - 1].precedes(rows[at]) { return false }
+  }
+
+  true
+}

@@ -1,6 +1,7 @@
 // Helpers that several modules' tests share.
 import ./features { Features, Row, Server }
 import ./instants { Instant }
+import ./labels { Label }
 
 pub fn row(entity: Str, time: Instant) -> Row {
   Row { entity, time, values: ["{entity}@{time}", ""] }
@@ -15,4 +16,8 @@ pub CannedServer is Features {
   fn rows_as_of(self, _server: Server, _requests: features.Requests) -> Features.rows_as_of {
     :ok(@rows)
   }
+}
+
+pub fn label(entity: Str, time: Instant) -> Label {
+  Label { line: 2, entity, time, cells: [entity, "{time}"] }
 }

@@ -30,12 +30,25 @@ pub fn Row.was_requested(self, requests: Requests) -> Bool {
 
 // Entities are ordered by their UTF-8 bytes. Two rows that tie are out of order, since neither
 // would be the latest.
-pub fn Row.precedes(self, other: Row) -> Bool {
+fn Row.precedes(self, other: Row) -> Bool {
   @entity < other.entity or (@entity == other.entity and @time < other.time)
 }
 
-pub fn is_in_order(rows: [Row]) -> Bool {
+pub spec fn ordered(rows: [Row]) -> Bool {
+  every later in 0..rows.size {
+    every earlier in 0..later {
+      rows[earlier].entity <= rows[later].entity
+        and if rows[earlier].entity == rows[later].entity { rows[earlier].time < rows[later].time }
+    }
+  }
+}
+
+fn is_in_order(rows: [Row]) -> Bool {
+  claim result == ordered(rows)
+
   for at in 1..rows.size {
+    invariant ordered(rows[..min(at, rows.size)])
+
     if not rows[at - 1].precedes(rows[at]) { return false }
   }
 

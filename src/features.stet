@@ -54,3 +54,12 @@ fn is_in_order(rows: [Row]) -> Bool {
 
   true
 }
+
+pub proof fn append_keeps_order(first: [Row], second: [Row]) {
+  require ordered(first), ordered(second)
+  require every a in first {
+    every b in second { a.entity < b.entity }
+  }
+
+  claim ordered(first + second)
+}

@@ -1,0 +1,84 @@
+// Asks the server for the rows that the labels may need. Each entity is requested once, as of its
+// last label, so a row crosses from Python once however many labels use it.
+import ./features { Features, Requests, Row, Server, ordered }
+import ./labels { Label }
+
+pub fn requests_for(events: [Label]) -> Requests {
+  // Every label is covered, and no request goes past the labels.
+  claim every label in events {
+    result.get(label.entity) is some(time) and label.time <= time
+  }
+
+  claim every entity, time in result {
+    any label in events { label.entity == entity and label.time == time }
+  }
+
+  var requests: Requests = Map()
+  for label in events {
+    edit latest = requests.get_or_insert(label.entity, label.time)
+    latest = max(latest, label.time)
+  }
+
+  requests
+}
+
+// The server gave no answer, or one that doesn't fit the types of a row.
+pub data Unreadable {}
+
+// Sends the requests in batches, in entity order, so that the responses join up in order too.
+pub fn fetch(server: Server, requests: Requests, batch_size: Int = 1000) -> List<Row> {
+  require batch_size > 0
+  claim if succeeds { ordered(result) }
+
+  // Every request is sent, and every row that comes back is kept.
+  claim if succeeds {
+    every entity, time in requests {
+      any Features.rows_as_of(_, sent) returned _ { sent.get(entity) == time }
+    }
+  }
+
+  claim if succeeds {
+    every Features.rows_as_of(_, _) returned answer {
+      answer is :ok(served) and every row in served { result.has(row) }
+    }
+  }
+
+  entities = requests.keys().sorted()
+  prove every j in 0..entities.size {
+    every i in 0..j { entities[i] < entities[j] }
+  }
+
+  var rows = List<Row>(), start = 0
+  while start < entities.size {
+    invariant 0 <= start <= entities.size and ordered(rows)
+    invariant every row in rows {
+      every later in start..entities.size { row.entity < entities[later] }
+    }
+
+    invariant every at in 0..start {
+      any Features.rows_as_of(_, sent) returned _ {
+        sent.get(entities[at]) == requests.get(entities[at])
+      }
+    }
+
+    end = start + min(batch_size, entities.size - start)
+    batch = requests_of(entities[start..end], requests)
+    :ok(served) = server.rows_as_of(batch) else fail Unreadable {}
+    prove every row in served {
+      any at in start..end { row.entity == entities[at] }
+    }
+
+    proof features.append_keeps_order(rows, served)
+    rows.append(served)
+    start = end
+  }
+
+  rows
+}
+
+fn requests_of(entities: [Text], requests: Requests) -> Requests {
+  claim every entity in entities { result.get(entity) == requests.get(entity) }
+  claim every entity, _ in result { entities.has(entity) }
+
+  Map.of(entities, entity => (entity, requests[entity]))
+}

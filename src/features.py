@@ -1,6 +1,6 @@
 """Answers the port in features.stet, by calling the older module."""
-from feature_server import FeatureServer
-from stet import Row
+from feature_server import FeatureServer, SnapshotError
+from stet import BadSnapshots, Row
 
 
 class Server:
@@ -9,7 +9,11 @@ class Server:
 
     @staticmethod
     def load(snapshots):
-        return Server(snapshots)
+        try:
+            return Server(snapshots)
+        except SnapshotError as error:
+            # The message has a file's name in it, which might not be UTF-8.
+            raise BadSnapshots(str(error).encode(errors="backslashreplace").decode()) from error
 
     def feature_names(self):
         return self._server.feature_names

@@ -1,6 +1,5 @@
 // The port to the Python feature server, and the rules that each of its responses has to meet.
 // features.py answers it.
-import glue
 import grants
 import ./instants { Instant }
 
@@ -10,12 +9,14 @@ pub data Row { entity: Text, time: Instant, values: List<Text> }
 // For each entity, the last time that its rows may be stamped with.
 pub type Requests = Map<Text, Instant>
 
+pub data BadSnapshots { message: Text }
+
 // The feature tables, which stay loaded in Python until this is dropped.
 pub foreign type Server
 
 // How long these take depends on the size of the snapshots, so they have no time limit.
 pub port Features {
-  Server.load(snapshots: grants.Readable) within forever -> ok(Server) | failed(glue.LibraryError)
+  Server.load(snapshots: grants.Readable) within forever -> ok(Server) | failed(BadSnapshots)
   Server.feature_names(self) readonly -> List<Text>
 
   // Returns each requested entity's rows, up to and including its requested time.

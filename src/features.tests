@@ -23,8 +23,7 @@ test "the Python server answers one request after another from its loaded tables
 }
 
 test "a folder with no snapshots doesn't load" {
-  expect Server.load(grants.readable("testdata")) is :failed(e)
-    and e.message.contains("no .csv files")
+  expect Server.load(grants.readable("empty")) is :failed(e) and e.message.contains("no .csv files")
 }
 
 // Asks for ann up to time 5 and bob up to time 9, from a server that answers with these rows.

@@ -75,6 +75,7 @@ pub fn report(examples: [Example]) -> Text {
     missing += 1
   }
 
-  text
-    + "{examples.size.with_noun("label", "labels")}: {examples.size - missing} found, {missing} missing\n"
+  total = examples.size.with_noun("label", "labels")
+  found = examples.size - missing
+  text + "{total}: {found.with_commas()} found, {missing.with_commas()} missing\n"
 }

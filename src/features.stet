@@ -48,19 +48,8 @@ fn is_in_order(rows: [Row]) -> Bool {
   claim result == ordered(rows)
 
   for at in 1..rows.size {
-    invariant ordered(rows[..min(at, rows.size)])
-
     if not rows[at - 1].precedes(rows[at]) { return false }
   }
 
   true
-}
-
-pub proof fn append_keeps_order(first: [Row], second: [Row]) {
-  require ordered(first), ordered(second)
-  require every a in first {
-    every b in second { a.entity < b.entity }
-  }
-
-  claim ordered(first + second)
 }

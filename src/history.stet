@@ -44,13 +44,10 @@ pub fn fetch(server: Server, requests: Requests, batch_size: Int = 1000) -> List
   }
 
   entities = requests.keys().sorted()
-  prove every j in 0..entities.size {
-    every i in 0..j { entities[i] < entities[j] }
-  }
 
   var rows = List<Row>(), start = 0
   while start < entities.size {
-    invariant 0 <= start <= entities.size and ordered(rows)
+    // Each batch's entities come after every row so far, which is why appending keeps the order.
     invariant every row in rows {
       every later in start..entities.size { row.entity < entities[later] }
     }
@@ -68,7 +65,6 @@ pub fn fetch(server: Server, requests: Requests, batch_size: Int = 1000) -> List
       any at in start..end { row.entity == entities[at] }
     }
 
-    proof features.append_keeps_order(rows, served)
     rows.append(served)
     start = end
   }

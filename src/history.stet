@@ -43,6 +43,13 @@ pub fn fetch(server: Server, requests: Requests, batch_size: Int = 1000) -> List
     }
   }
 
+  // No row is made up.
+  claim if succeeds {
+    every row in result {
+      any Features.rows_as_of(_, _) returned answer { answer is :ok(served) and served.has(row) }
+    }
+  }
+
   entities = requests.keys().sorted()
 
   var rows = List<Row>(), start = 0

@@ -17,3 +17,20 @@
    rows aren't in entity-then-time order.
 5. A run never leaves half a training file, and never overwrites its own inputs.
 6. The Python module can read the snapshot folder, and none of the team's other files.
+
+## Other rules
+- Entities match exactly, with no trimming or change of case, and are ordered by their UTF-8 bytes.
+- Two rows in a response with the same entity and time count as out of order.
+- A feature never expires, however long before the label it was stamped.
+- A time is refused if it has no offset, is only a date, is a leap second or has more than nine
+  decimal places, since guessing or rounding could leak. A snapshot's year can't be 0000.
+- A label or a snapshot row with an empty entity, a bad time or the wrong number of cells stops the
+  run, and its line is named. Blank lines are skipped.
+- In the snapshot folder, hidden files, subfolders and names that don't end in .csv (in any case)
+  are ignored. A folder with no snapshots is refused, and so is a link that leads out of it.
+- Features are written in the column order of the snapshot whose name sorts first.
+- A run is refused if the training file would have two columns with the same name, or if `--out` is
+  the labels file or is inside the snapshot folder.
+- Cells are written as they were read, even ones that a spreadsheet would run as formulas.
+  `feature_time` is in UTC, and lines end in LF.
+- The report is printed after the training file is saved, so the file stays if printing fails.

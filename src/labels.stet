@@ -24,18 +24,55 @@ pub BadLabels is Shown {
   }
 }
 
+// True if the label's entity and time are the ones in its own cells.
+pub spec fn matches_cells(label: Label, columns: [Text]) -> Bool {
+  label.cells.size == columns.size
+    and columns.find("entity") is some(entity_column)
+    and columns.find("time") is some(time_column)
+    and label.entity == label.cells[entity_column]
+    and instants.means(label.cells[time_column], label.time)
+}
+
+spec fn are_same(cells: [Text], written: [List<u8>]) -> Bool {
+  cells.size == written.size and every at in 0..cells.size { cells[at].bytes == written[at] }
+}
+
+// True if the text's first row is the file's columns, and each row after that is its next label.
+pub spec fn is_read_from(file: LabelFile, text: [u8]) -> Bool {
+  rows = csv.table_of(csv.without_bom(text, true), ',')
+  rows.size == 1 + file.labels.size
+    and are_same(file.columns, rows[0])
+    and every at, label in file.labels {
+      are_same(label.cells, rows[1 + at]) and matches_cells(label, file.columns)
+    }
+}
+
 // A row that can't be read fails the whole file, since skipping it would drop a label.
 pub fn parse(text: Str) -> LabelFile {
+  claim if succeeds { is_read_from(result, text) }
+
   read_rows(text) catch csv.ParseError(error) { fail BadLabels.csv(error) }
 }
 
 fn read_rows(text: Str) -> LabelFile {
+  claim if succeeds { is_read_from(result, text) }
+
   var reader = csv.named_reader(text, ',')
   entity_column = reader.names.find("entity") else fail BadLabels.no_column("entity")
   time_column = reader.names.find("time") else fail BadLabels.no_column("time")
 
+  spec rows = csv.table_of(csv.without_bom(text, true), ',')
+  proof csv.table_splits_at_first_record(reader.names, csv.without_bom(text, true), ',')
+
   var labels = List<Label>()
   while reader.next() {
+    invariant labels.size < rows.size
+      and csv.table_of(reader.remaining(), ',') == rows[1 + labels.size..]
+    invariant reader.separator_byte() == ',' and not reader.is_exact()
+    invariant every at, label in labels {
+      are_same(label.cells, rows[1 + at]) and matches_cells(label, reader.names)
+    }
+
     line = reader.line
     entity = reader.row[entity_column]
     if entity.is_empty() { fail BadLabels.no_entity(line) }

@@ -10,6 +10,18 @@ test "columns are found by name, and every cell is kept as it was written" {
   ]
 }
 
+// The claims say nothing of a file that's refused, so this checks that a good one never is.
+test "a good file is accepted, whatever its cells hold" (rows: List<(Text, Instant, Text)>) {
+  var writer = csv.Writer.for_programs(',')
+  writer.write_row(["entity", "note", "time"])
+  for (name, time, note) in rows {
+    writer.write_row(["{name}.", note, instants.format_utc(time)])
+  }
+
+  expect parse(writer.take_text()).labels.map(label => (label.entity, label.time, label.cells[1]))
+    == rows.map(((name, time, note)) => ("{name}.", time, note))
+}
+
 test "a file can have no labels" { expect parse("entity,time\n").labels.is_empty() }
 
 test "a bad header is refused" {

@@ -33,7 +33,8 @@ pub spec fn matches_cells(label: Label, columns: [Text]) -> Bool {
     and instants.means(label.cells[time_column], label.time)
 }
 
-spec fn are_same(cells: [Text], written: [List<u8>]) -> Bool {
+// True if these are the cells of a row that `csv.table_of` found.
+pub spec fn are_same(cells: [Text], written: [List<u8>]) -> Bool {
   cells.size == written.size and every at in 0..cells.size { cells[at].bytes == written[at] }
 }
 

@@ -3,19 +3,35 @@ import csv
 import printf
 import ./instants
 import ./join { Example }
+import ./labels { are_same }
 
 pub data ColumnClash { name: Text }
 
 // The server sent a row that doesn't have one value for each feature.
 pub data WrongWidth {}
 
-pub type Layout { header: List<Text>, feature_count: Size }
+pub type Layout { pub readonly header: List<Text>, pub readonly feature_count: Size }
+  // The label's columns come first, then these two, and then the features.
+  claim @header.size >= 2 + @feature_count
+  claim @header[@header.size - @feature_count - 2] == "feature_status"
+  claim @header[@header.size - @feature_count - 1] == "feature_time"
 
 // A name that's used twice is refused, since a reader could take a feature for the label.
 pub fn Layout.new(label_columns: [Text], feature_names: [Text]) -> Layout {
+  spec names = label_columns + ["feature_status", "feature_time"] + feature_names
+  claim succeeds == every later in 0..names.size {
+    every earlier in 0..later { names[earlier] != names[later] }
+  }
+
+  claim if succeeds {
+    result.header == names and result.feature_count == feature_names.size
+  }
+
   header = label_columns + ["feature_status", "feature_time"] + feature_names
   var seen = Set<Text>()
-  for name in header {
+  for at, name in header {
+    invariant every other in seen { header[..at].has(other) }
+
     if seen.has(name) { fail ColumnClash { name } }
     seen.add(name)
   }
@@ -23,20 +39,37 @@ pub fn Layout.new(label_columns: [Text], feature_names: [Text]) -> Layout {
   Layout { header, feature_count: feature_names.size }
 }
 
-// True if the cells are the label's own, and then its feature or a mark that it has none.
-spec fn shows(cells: [Text], example: Example, feature_count: Int) -> Bool {
-  status = example.label.cells.size
-  cells.size == status + 2 + feature_count
-    and cells[..status] == example.label.cells
+// The position of the column feature_status, which is also the number of the label's own columns.
+pub spec fn Layout.status_column(self) -> Int { @header.size - @feature_count - 2 }
+
+// True if there's a cell under each name of the header: the label's own, and then its feature or a
+// mark that it has none.
+pub spec fn Layout.shows(self, cells: [List<u8>], example: Example) -> Bool {
+  status = @status_column()
+  cells.size == @header.size
+    and are_same(example.label.cells, cells[..status])
     and match example.feature {
-      some(row) => cells[status] == "found" and cells[status + 2..] == row.values
+      some(row) => cells[status] == "found"
+        and instants.means(cells[status + 1], row.time)
+        and are_same(row.values, cells[status + 2..])
       none => cells[status] == "missing" and every cell in cells[status + 1..] { cell == "" }
     }
 }
 
+// True if a CSV reader finds the header in the text, and then one row for each example, in order.
+pub spec fn Layout.is_file_of(self, text: [u8], examples: [Example]) -> Bool {
+  rows = csv.table_of(text, ',')
+  rows.size == 1 + examples.size
+    and are_same(@header, rows[0])
+    and every at, example in examples { @shows(rows[1 + at], example) }
+}
+
+spec fn bytes_of(cells: [Text]) -> [List<u8>] { cells.map(cell => cell.bytes) }
+
 fn Layout.cells(self, example: Example) -> List<Text> {
+  proved require example.label.cells.size == @status_column()
   claim fails == (example.feature is some(row) and row.values.size != @feature_count)
-  claim if succeeds { shows(result, example, @feature_count) }
+  claim if succeeds { @shows(bytes_of(result), example) }
 
   row = example.feature
     else return example.label.cells + ["missing", ""] + List.filled(@feature_count, "")
@@ -46,20 +79,37 @@ fn Layout.cells(self, example: Example) -> List<Text> {
 }
 
 pub fn Layout.to_csv(self, examples: [Example]) -> Text {
-  // After the header, there's one row for each example, in order.
-  claim if succeeds { csv.Writer.write_row.calls.size == 1 + examples.size }
-  claim before csv.Writer.write_row(_, cells) {
-    written = csv.Writer.write_row.calls.size
-    if written == 0 {
-      cells == @header
-    } else {
-      written <= examples.size and shows(cells, examples[written - 1], @feature_count)
-    }
+  proved require every example in examples { example.label.cells.size == @status_column() }
+  claim fails == any example in examples {
+    example.feature is some(row) and row.values.size != @feature_count
   }
 
+  claim if succeeds { @is_file_of(result, examples) }
+
   var writer = csv.Writer.for_programs(',', line_ending: :lf)
+  spec var written: [List<Text>] = [@header]
+  spec empty = writer.pending_text()
   writer.write_row(@header)
-  for example in examples { writer.write_row(@cells(example)) }
+  proof csv.written_table_grows(writer.pending_text(), empty, written, 0, writer)
+  for at, example in examples {
+    invariant written.size == 1 + at and written[0] == @header
+    invariant not writer.escapes_formulas() and writer.separator_byte() == ','
+    invariant csv.is_written_table(writer.pending_text(), written, ',', false)
+    invariant csv.has_valid_row_sizes(written)
+    invariant every done in 0..at { @shows(bytes_of(written[1 + done]), examples[done]) }
+
+    cells = @cells(example)
+    spec before = writer.pending_text()
+    spec written = written + [cells]
+    writer.write_row(cells)
+    proof csv.written_table_grows(writer.pending_text(), before, written, 1 + at, writer)
+  }
+
+  proof csv.written_table_reads_back(writer.pending_text(), written, ',', false)
+  prove every at in 0..written.size {
+    csv.table_of(writer.pending_text(), ',')[at] == bytes_of(written[at])
+  }
+
   writer.take_text()
 }
 

@@ -3,6 +3,23 @@
 import ./features { Features, Requests, Row, Server, ordered }
 import ./labels { Label }
 
+// True if the server has answered a request for this entity, as of the label's time or later.
+pub spec fn was_asked_about(label: Label) -> Bool {
+  any Features.rows_as_of(_, sent) returned answer {
+    answer is :ok(_) and sent.get(label.entity) is some(time) and label.time <= time
+  }
+}
+
+// True if the rows are the ones in the server's responses, with none lost and none made up.
+pub spec fn are_all_served(rows: [Row]) -> Bool {
+  (every Features.rows_as_of(_, _) returned answer {
+    answer is :ok(served) and every row in served { rows.has(row) }
+  })
+    and every row in rows {
+      any Features.rows_as_of(_, _) returned answer { answer is :ok(served) and served.has(row) }
+    }
+}
+
 pub fn requests_for(events: [Label]) -> Requests {
   // Every label is covered, and no request goes past the labels.
   claim every label in events {
@@ -30,24 +47,27 @@ pub fn fetch(server: Server, requests: Requests, batch_size: Int = 1000) -> List
   require batch_size > 0
   claim if succeeds { ordered(result) }
 
-  // Every request is sent, and every row that comes back is kept.
+  // Every request is sent, and the result has just the rows that came back.
   claim if succeeds {
     every entity, time in requests {
       any Features.rows_as_of(_, sent) returned _ { sent.get(entity) == time }
     }
   }
 
-  claim if succeeds {
-    every Features.rows_as_of(_, _) returned answer {
-      answer is :ok(served) and every row in served { result.has(row) }
+  claim if succeeds { are_all_served(result) }
+
+  // No response that breaks the rules gets past the port. This is worded apart from the port's own
+  // checks, so that loosening one of them loses the proof.
+  claim every Features.rows_as_of(_, sent) returned answer {
+    if answer is :ok(served) {
+      ordered(served)
+        and every row in served { sent.get(row.entity) is some(time) and row.time <= time }
     }
   }
 
-  // No row is made up.
-  claim if succeeds {
-    every row in result {
-      any Features.rows_as_of(_, _) returned answer { answer is :ok(served) and served.has(row) }
-    }
+  // Nothing more is asked of a server once one of its responses has been rejected.
+  claim before Features.rows_as_of(_, _) {
+    every call in Features.rows_as_of.calls { call.result is some(:ok(_)) }
   }
 
   entities = requests.keys().sorted()

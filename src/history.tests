@@ -1,5 +1,7 @@
 import grants
-import ./fakes { label }
+import sim
+import tasks
+import ./fakes { label, row }
 import ./instants
 
 fn load_sample() -> Server {
@@ -24,4 +26,44 @@ test "the rows are the same whatever the size of a batch" {
 test "an answer that can't be read isn't taken to mean no rows" {
   Features.rows_as_of.answer_next(each(:malformed, :timed_out, :canceled))
   expect fetch(load_sample(), Map.of_pairs([("ann", 0)])) fails Unreadable {}
+}
+
+// Answers the request for bob with these rows, and any other with one good row for each entity.
+data CannedForBob { rows: List<Row> }
+
+CannedForBob is Features {
+  forward load, feature_names
+
+  fn rows_as_of(self, _server: Server, requests: Requests) -> Features.rows_as_of {
+    :ok(if requests.has("bob") { @rows } else { requests.keys().map(entity => row(entity, 0)) })
+  }
+}
+
+// Asks about ann, bob and cy in turn. A rejection is a panic, which a test has to allow.
+fn fetch_one_by_one() -> List<Row> {
+  server = load_sample()
+  requests: Requests = Map.of_pairs([("cy", 9), ("bob", 5), ("ann", 9)])
+  tasks.isolated(() => fetch(server, requests, batch_size: 1))
+}
+
+test "good responses are joined up" {
+  with Features = CannedForBob { rows: [row("bob", 5)] } {
+    expect fetch_one_by_one() == [row("ann", 0), row("bob", 5), row("cy", 0)]
+  }
+}
+
+test "a bad second response is rejected, and no request follows it" {
+  rows = each(
+    [row("bob", 5), row("bob", 6)],
+    [row("bob", 2), row("bob", 1)],
+    // These would be good rows in the response before, and in the one after.
+    [row("ann", 1), row("bob", 1)],
+    [row("bob", 1), row("cy", 1)],
+  )
+
+  sim.allow_panics(1)
+  with Features = CannedForBob { rows } {
+    expect fetch_one_by_one() fails tasks.StopReport { .. }
+    expect Features.rows_as_of.calls.map(call => call.args.requests.keys()[0]) == ["ann", "bob"]
+  }
 }

@@ -7,7 +7,7 @@ import io
 import runtime
 import system
 import tasks
-import ./features { Row, Server }
+import ./features { Features, Row, Server }
 import ./history
 import ./join
 import ./labels { Label, LabelFile }
@@ -23,6 +23,10 @@ data Options {
 Options is cli.Cli { snapshots as "--snapshots FOLDER" }
 
 type Failure = bad_file(Text) | rejected(Text) | stopped(Text)
+
+// A fetch stops at the first rejected response, and a run has no other way to ask again.
+claim before history.fetch(_, _, _) { not history.fetch called }
+claim never uses Features.rows_as_of except [history.fetch]
 
 fn check_output_is_no_input(options: Options) {
   if io.is_same_file(options.out.path(), options.labels.path()) {
@@ -54,6 +58,10 @@ fn start_server(snapshots: grants.Readable) -> Server {
 // into a message and an exit code of its own.
 fn fetch_rows(server: Server, events: [Label]) -> List<Row> {
   claim if succeeds { features.ordered(result) }
+  claim if succeeds { history.are_all_served(result) }
+  claim if succeeds {
+    every label in events { history.was_asked_about(label) }
+  }
 
   requests = history.requests_for(events)
   tasks.isolated(() => history.fetch(server, requests)) catch e {

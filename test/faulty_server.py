@@ -21,11 +21,17 @@ training = pathlib.Path("training.csv")
 
 
 def expect(answer, exit_code, message):
-    """Runs the bridge with a server that returns `answer`, in which `honest` gives the right rows."""
+    """Runs the bridge with a server that returns `answer`, in which `honest` gives the right rows.
+
+    The answer can also use `number`, which counts the requests from 1. Returns how many were made.
+    """
     module.write_text(
         f"{original}\n"
-        "real = FeatureServer.rows_as_of\n"
+        "import itertools\n"
+        "real, numbers = FeatureServer.rows_as_of, itertools.count(1)\n"
         "def faulty(self, requests):\n"
+        "    number = next(numbers)\n"
+        "    os.write(2, b'[request]\\n')\n"
         "    honest = lambda requests=requests: list(real(self, requests))\n"
         f"    return {answer}\n"
         "FeatureServer.rows_as_of = faulty\n"
@@ -35,6 +41,7 @@ def expect(answer, exit_code, message):
     result = subprocess.run(command, capture_output=True, text=True)
     assert result.returncode == exit_code and message in result.stdout + result.stderr, (answer, result)
     assert (training.read_text() == "old") == (exit_code != 0), answer
+    return result.stderr.count("[request]")
 
 
 expect("honest()", 0, "2 labels: 2 found, 0 missing")
@@ -53,3 +60,23 @@ expect("open('snapshots/1.csv').read() and honest()", 0, "2 found")
 expect("open('snapshots/1.csv', 'a')", 1, "PermissionError")
 expect("open('labels.csv')", 1, "PermissionError")
 expect("open('training.csv')", 1, "PermissionError")
+
+# These labels take three requests. A fault in any response ends the run, and no request follows it.
+entities = [f"e{number:04}" for number in range(2_500)]
+stamps = ["2026-03-01T00:00:00Z", "2026-03-02T00:00:00Z", "2026-03-02T00:00:00.000000001Z"]
+pathlib.Path("snapshots/1.csv").write_text(
+    "entity,time,spend\n" + "".join(f"{entity},{stamp},1\n" for entity in entities for stamp in stamps)
+)
+pathlib.Path("labels.csv").write_text("entity,time\n" + "".join(f"{entity},{stamps[1]}\n" for entity in entities))
+assert expect("honest()", 0, "2,500 labels: 2,500 found") == 3
+
+for fault, exit_code, message in [
+    ("honest({**requests, max(requests): requests[max(requests)] + 1})", 3, BROKEN_RULE),
+    ("honest()[:-2] + honest()[-2:][::-1]", 3, BROKEN_RULE),
+    ("honest() + honest()[-1:]", 3, BROKEN_RULE),
+    ("[('e0000' if number > 1 else 'e2499', 1, ['x'])]", 3, BROKEN_RULE),  # It's in another request.
+    ("[(max(requests), -10**30, ['x'])]", 3, "rejected: it can't be read as rows"),
+    ("os._exit(0)", 1, "fetching the features stopped"),
+]:
+    for bad in (1, 2, 3):
+        assert expect(f"{fault} if number == {bad} else honest()", exit_code, message) == bad, (fault, bad)

@@ -43,6 +43,8 @@ pub spec fn is_read_from(file: LabelFile, text: [u8]) -> Bool {
   rows = csv.table_of(csv.without_bom(text, true), ',')
   rows.size == 1 + file.labels.size
     and are_same(file.columns, rows[0])
+    and file.columns.has("entity")
+    and file.columns.has("time")
     and every at, label in file.labels {
       are_same(label.cells, rows[1 + at]) and matches_cells(label, file.columns)
     }

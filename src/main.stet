@@ -11,6 +11,7 @@ import ./features { Features, Row, Server }
 import ./history
 import ./join
 import ./labels { Label, LabelFile }
+import ./promises
 import ./training { Layout }
 
 // Builds a training file, in which each label has the latest features at or before its time.
@@ -27,6 +28,18 @@ type Failure = bad_file(Text) | rejected(Text) | stopped(Text)
 // A fetch stops at the first rejected response, and a run has no other way to ask again.
 claim before history.fetch(_, _, _) { not history.fetch called }
 claim never uses Features.rows_as_of except [history.fetch]
+
+// What's saved is the training file for the labels that the command line names.
+claim before io.save(_, text, _) {
+  any cli.read<Options>(_, _, _, _, _) returned options {
+    any io.read_text(from, _) returned labels_text {
+      from == options.labels.path() and promises.is_training_file(text, labels_text)
+    }
+  }
+}
+
+// No row of it has a feature from after its label.
+claim before io.save(_, text, _) { promises.has_no_leak(text) }
 
 fn check_output_is_no_input(options: Options) {
   if io.is_same_file(options.out.path(), options.labels.path()) {
@@ -88,6 +101,7 @@ fn run(options: Options) {
     fail Failure.rejected("a row doesn't have one value for each feature")
   }
 
+  proof promises.examples_never_leak(text, layout, file.columns, examples)
   io.save(options.out.path(), text)
   io.write_stdout(training.report(examples))
 }

@@ -15,14 +15,18 @@ pub type Layout { pub readonly header: List<Text>, pub readonly feature_count: S
   claim @header.size >= 2 + @feature_count
   claim @header[@header.size - @feature_count - 2] == "feature_status"
   claim @header[@header.size - @feature_count - 1] == "feature_time"
+  claim are_distinct(@header)
+
+spec fn are_distinct(names: [Text]) -> Bool {
+  every later in 0..names.size {
+    every earlier in 0..later { names[earlier] != names[later] }
+  }
+}
 
 // A name that's used twice is refused, since a reader could take a feature for the label.
 pub fn Layout.new(label_columns: [Text], feature_names: [Text]) -> Layout {
   spec names = label_columns + ["feature_status", "feature_time"] + feature_names
-  claim succeeds == every later in 0..names.size {
-    every earlier in 0..later { names[earlier] != names[later] }
-  }
-
+  claim succeeds == are_distinct(names)
   claim if succeeds {
     result.header == names and result.feature_count == feature_names.size
   }

@@ -41,6 +41,15 @@ claim before io.save(_, text, _) {
 // No row of it has a feature from after its label.
 claim before io.save(_, text, _) { promises.has_no_leak(text) }
 
+// The report is about those same labels, and is printed once the file is saved.
+claim before io.write_stdout(text) {
+  io.save returned _ and any cli.read<Options>(_, _, _, _, _) returned options {
+    any io.read_text(from, _) returned labels_text {
+      from == options.labels.path() and promises.is_report(text, labels_text)
+    }
+  }
+}
+
 fn check_output_is_no_input(options: Options) {
   if io.is_same_file(options.out.path(), options.labels.path()) {
     fail Failure.bad_file("--out would overwrite the labels")
@@ -111,6 +120,11 @@ fn report_error(exit_code: u8, message: Str) -> u8 {
 }
 
 fn main() -> u8 {
+  // Apart from --help, it only reports success if it has saved the file and printed the report.
+  claim if result == 0 {
+    cli.read<Options> failed _ or (io.save returned _ and io.write_stdout returned _)
+  }
+
   options = cli.read<Options>("bridge") catch e { return cli.report(e) }
   run(options) catch e {
     return match e {

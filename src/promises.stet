@@ -1,5 +1,6 @@
-// What a whole run promises about the training file. main.stet states these as rules on the call
-// that saves it. They follow each label from the text that was read to the text that's saved.
+// What a whole run promises about the training file and the report. main.stet states these as rules
+// on the calls that write them. They follow each label from the text that was read to what's
+// written.
 import csv
 import time
 import ./features { Features, Row }
@@ -41,6 +42,15 @@ pub spec fn is_training_file(text: [u8], labels_text: [u8]) -> Bool {
           are_examples_of(examples, file) and layout.is_file_of(text, examples)
         }
       }
+  }
+}
+
+// The same, for the report of the labels that have no feature.
+pub spec fn is_report(text: [u8], labels_text: [u8]) -> Bool {
+  any labels.parse(_) returned file {
+    labels.is_read_from(file, labels_text) and any join.point_in_time(_, _) returned examples {
+      are_examples_of(examples, file) and training.is_report_of(text, examples)
+    }
   }
 }
 

@@ -3,7 +3,7 @@ import csv
 import printf
 import ./instants
 import ./join { Example }
-import ./labels { are_same }
+import ./labels { Label, are_same }
 
 pub data ColumnClash { name: Text }
 
@@ -117,15 +117,40 @@ pub fn Layout.to_csv(self, examples: [Example]) -> Text {
   writer.take_text()
 }
 
+// True if the text has a line for each label with no feature, in order, and then the counts.
+pub spec fn is_report_of(text: [u8], examples: [Example]) -> Bool {
+  missing = examples.filter(example => example.feature is none)
+  total = decimal_with_commas(examples.size)
+    + if examples.size == 1 { " label: " } else { " labels: " }
+  text
+    == missing.flat_map(example => missing_line(example.label).bytes)
+      + total
+      + decimal_with_commas(examples.size - missing.size)
+      + " found, "
+      + decimal_with_commas(missing.size)
+      + " missing\n"
+}
+
+fn missing_line(label: Label) -> Text {
+  // An entity can't break its line, and so forge another one.
+  claim result.bytes.find('\n') == result.size - 1
+
+  entity = printf.replace_control_chars(label.entity)
+  "line {label.line}: no feature for {entity} at or before {instants.format_utc(label.time)}\n"
+}
+
 pub fn report(examples: [Example]) -> Text {
+  claim is_report_of(result, examples)
+
   var text = "", missing = 0
-  for example in examples {
+  for at, example in examples {
+    invariant missing == examples[..at].filter(done => done.feature is none).size
+    invariant text == examples[..at]
+      .filter(done => done.feature is none)
+      .flat_map(done => missing_line(done.label).bytes)
+
     if example.feature is not none { continue }
-    label = example.label
-    entity = printf.replace_control_chars(label.entity)
-    text.add(
-      "line {label.line}: no feature for {entity} at or before {instants.format_utc(label.time)}\n"
-    )
+    text.add(missing_line(example.label))
     missing += 1
   }
 

@@ -2,6 +2,7 @@
 //
 // Joins labeled events to the features that the Python server had for them at the time.
 import cli
+import file_details
 import grants
 import io
 import runtime
@@ -50,7 +51,25 @@ claim before io.write_stdout(text) {
   }
 }
 
+// The only change to a file is an atomic save of --out, which was seen not to be an input.
+claim never uses files except [files.read, io.save]
+
+claim before io.save(path, _, _) {
+  any cli.read<Options>(_, _, _, _, _) returned options {
+    path == options.out.path() and is_apart_from_inputs(options)
+  }
+}
+
+spec fn is_apart_from_inputs(options: Options) -> Bool {
+  io.is_same_file(options.out.path(), options.labels.path()) returned false
+    and any file_details.resolve_link(out) returned target {
+      out == options.out.path() and io.is_within(target, options.snapshots.path()) returned false
+    }
+}
+
 fn check_output_is_no_input(options: Options) {
+  claim if succeeds { is_apart_from_inputs(options) }
+
   if io.is_same_file(options.out.path(), options.labels.path()) {
     fail Failure.bad_file("--out would overwrite the labels")
   }
@@ -58,7 +77,9 @@ fn check_output_is_no_input(options: Options) {
   // For a missing folder, is_within would look at its parents, which the limits don't allow.
   snapshots = options.snapshots.path()
   if not io.exists(snapshots) { fail io.error(snapshots, :missing) }
-  if io.is_within(options.out.path(), snapshots) {
+
+  // A save follows a link to a file that doesn't exist yet, but is_within doesn't.
+  if io.is_within(file_details.resolve_link(options.out.path()), snapshots) {
     fail Failure.bad_file("--out is inside the snapshot folder")
   }
 }
@@ -97,6 +118,12 @@ fn fetch_rows(server: Server, events: [Label]) -> List<Row> {
   }
 }
 
+fn join_features(server: Server, file: LabelFile) -> List<join.Example> {
+  claim if succeeds { promises.are_examples_of(result, file) }
+
+  join.point_in_time(file.labels, fetch_rows(server, file.labels))
+}
+
 fn run(options: Options) {
   check_output_is_no_input(options)
   file = read_labels(options)
@@ -105,7 +132,7 @@ fn run(options: Options) {
     fail Failure.bad_file("the training file would have two columns named {clash.name}")
   }
 
-  examples = join.point_in_time(file.labels, fetch_rows(server, file.labels))
+  examples = join_features(server, file)
   text = layout.to_csv(examples) catch _ {
     fail Failure.rejected("a row doesn't have one value for each feature")
   }

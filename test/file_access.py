@@ -1,0 +1,84 @@
+#!/usr/bin/env python3
+"""Runs the built program among real links and subfolders, and checks what it reads and writes."""
+import os
+import pathlib
+import subprocess
+import tempfile
+import unittest
+
+PROGRAM, HOME = os.environ["PROGRAM"], os.getcwd()
+HEADER = "entity,time,spend\n"
+SNAPSHOT = f"{HEADER}ann,2026-03-01T00:00:00Z,1\n"
+LABELS = "entity,time\nann,2026-03-09T00:00:00Z\n"
+
+
+def write(path, text):
+    pathlib.Path(path).parent.mkdir(parents=True, exist_ok=True)
+    pathlib.Path(path).write_text(text)
+
+
+def all_files():
+    return {path: path.read_bytes() for path in pathlib.Path().rglob("*") if path.is_file()}
+
+
+def bridge(snapshots="snapshots", out="training.csv", stdout=subprocess.PIPE):
+    command = [PROGRAM, "--snapshots", snapshots, "--labels", "labels.csv", "--out", out]
+    return subprocess.run(command, stdout=stdout, stderr=subprocess.PIPE, text=True, timeout=60)
+
+
+class Case(unittest.TestCase):
+    def setUp(self):
+        os.chdir(tempfile.mkdtemp(dir=HOME))
+        write("snapshots/1.csv", SNAPSHOT)
+        write("labels.csv", LABELS)
+
+    def assert_spend(self, spend, snapshots="snapshots", out="training.csv"):
+        result = bridge(snapshots, out)
+        self.assertEqual((result.returncode, result.stderr), (0, ""))
+        self.assertEqual(pathlib.Path(out).read_text().rpartition(",")[2], f"{spend}\n")
+
+    def assert_refused(self, message, **options):
+        before = all_files()
+        result = bridge(**options)
+        self.assertEqual((result.returncode, result.stderr), (1, f"bridge: {message}\n"))
+        self.assertEqual(all_files(), before)
+
+
+class Output(Case):
+    def test_it_cannot_be_a_link_to_the_labels(self):
+        os.symlink("labels.csv", "soft.csv")
+        os.link("labels.csv", "hard.csv")
+        for out in ["soft.csv", "hard.csv"]:
+            self.assert_refused("--out would overwrite the labels", out=out)
+
+    def test_it_cannot_lead_into_the_snapshot_folder(self):
+        os.symlink("snapshots", "folder")
+        os.symlink("snapshots/1.csv", "to_old.csv")
+        os.symlink("snapshots/2.csv", "to_new.csv")
+        os.symlink("to_new.csv", "to_link.csv")
+        for out in ["folder/2.csv", "to_old.csv", "to_new.csv", "to_link.csv"]:
+            with self.subTest(out):
+                self.assert_refused("--out is inside the snapshot folder", out=out)
+        self.assert_refused("--out is inside the snapshot folder", snapshots="folder", out="snapshots/2.csv")
+
+    def test_it_can_lead_somewhere_else(self):
+        os.mkdir("snapshots.out")
+        os.symlink("snapshots.out/new.csv", "training.csv")
+        self.assert_spend(1)
+        self.assertTrue(os.path.isfile("snapshots.out/new.csv"))
+
+    def test_a_hard_link_to_a_snapshot_is_replaced_and_not_written_through(self):
+        os.link("snapshots/1.csv", "training.csv")
+        self.assertEqual(bridge().returncode, 0)  # The runtime warns that the file had another name.
+        self.assertIn(",found,", pathlib.Path("training.csv").read_text())
+        self.assertEqual(pathlib.Path("snapshots/1.csv").read_text(), SNAPSHOT)
+
+    def test_it_stays_if_the_report_cannot_be_printed(self):
+        reader, writer = os.pipe()
+        os.close(reader)
+        with open(writer, "w") as closed_pipe:
+            self.assertEqual(bridge(stdout=closed_pipe).returncode, 1)
+        self.assertTrue(pathlib.Path("training.csv").read_text().endswith(",found,2026-03-01T00:00:00Z,1\n"))
+
+
+unittest.main()

@@ -27,10 +27,11 @@
 - A label or a snapshot row with an empty entity, a bad time or the wrong number of cells stops the
   run, and its line is named. Blank lines are skipped.
 - In the snapshot folder, hidden files, subfolders and names that don't end in .csv (in any case)
-  are ignored. A folder with no snapshots is refused, and so is a link that leads out of it.
+  are ignored. A folder with no snapshots is refused. So is a .csv name that's a pipe, a device, a
+  broken link or a link that leads out of the folder.
 - Features are written in the column order of the snapshot whose name sorts first.
 - A run is refused if the training file would have two columns with the same name, or if `--out` is
-  the labels file or is inside the snapshot folder.
+  the labels file or is inside the snapshot folder, even by way of a link.
 - Cells are written as they were read, even ones that a spreadsheet would run as formulas.
   `feature_time` is in UTC, and lines end in LF.
 - The report is printed after the training file is saved, so the file stays if printing fails.

@@ -9,6 +9,7 @@ import datetime
 import functools
 import os
 import re
+import stat
 
 KEY_COLUMNS = ("entity", "time")
 
@@ -43,13 +44,32 @@ def parse_time(text):
     return (moment - EPOCH) // SECOND * 10**9 + int(fraction.ljust(9, "0"))
 
 
+def is_snapshot(folder, name):
+    """Returns False for what's ignored. Anything else that can't be served is refused, since
+    skipping it could leave a label with a stale feature."""
+    if name.startswith(".") or not name.lower().endswith(".csv"):
+        return False
+
+    path, top = os.path.join(folder, name), os.path.realpath(folder)
+    if os.path.commonpath([top, os.path.realpath(path)]) != top:
+        raise SnapshotError(f"{path}: it's a link that leads out of the folder")
+
+    try:
+        mode = os.stat(path).st_mode
+    except OSError as error:
+        raise SnapshotError(f"{path}: {error.strerror}") from error
+    if not stat.S_ISREG(mode) and not stat.S_ISDIR(mode):
+        raise SnapshotError(f"{path}: it isn't a regular file")
+    return stat.S_ISREG(mode)
+
+
 def snapshot_names(folder):
     try:
         names = os.listdir(folder)
     except OSError as error:
         raise SnapshotError(f"{folder}: {error.strerror}") from error
 
-    snapshots = sorted(name for name in names if name.lower().endswith(".csv") and not name.startswith("."))
+    snapshots = [name for name in sorted(names) if is_snapshot(folder, name)]
     if not snapshots:
         raise SnapshotError(f"{folder}: there are no .csv files in it")
     return snapshots

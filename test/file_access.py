@@ -2,6 +2,7 @@
 """Runs the built program among real links and subfolders, and checks what it reads and writes."""
 import os
 import pathlib
+import shutil
 import subprocess
 import tempfile
 import unittest
@@ -9,6 +10,7 @@ import unittest
 PROGRAM, HOME = os.environ["PROGRAM"], os.getcwd()
 HEADER = "entity,time,spend\n"
 SNAPSHOT = f"{HEADER}ann,2026-03-01T00:00:00Z,1\n"
+NEWER = f"{HEADER}ann,2026-03-02T00:00:00Z,2\n"
 LABELS = "entity,time\nann,2026-03-09T00:00:00Z\n"
 
 
@@ -42,6 +44,48 @@ class Case(unittest.TestCase):
         result = bridge(**options)
         self.assertEqual((result.returncode, result.stderr), (1, f"bridge: {message}\n"))
         self.assertEqual(all_files(), before)
+
+
+class Snapshots(Case):
+    def test_subfolders_are_ignored_whatever_their_names(self):
+        write("snapshots/old/2.csv", NEWER)
+        write("snapshots/export.csv/2.csv", NEWER)
+        os.symlink("old", "snapshots/linked.csv")
+        self.assert_spend(1)
+
+    def test_a_folder_with_only_subfolders_has_no_snapshots(self):
+        write("nested/export.csv/1.csv", SNAPSHOT)
+        self.assert_refused("nested: there are no .csv files in it", snapshots="nested")
+
+    def test_a_link_inside_the_folder_is_followed(self):
+        write("snapshots/old/2.csv", NEWER)
+        os.symlink("old/2.csv", "snapshots/2.csv")
+        self.assert_spend(2)
+
+    def test_the_folder_itself_can_be_a_link(self):
+        os.symlink("snapshots", "current")
+        self.assert_spend(1, snapshots="current")
+
+    def test_a_link_that_leads_out_is_refused(self):
+        write("private.csv", NEWER)
+        write("snapshots.old/2.csv", NEWER)
+        os.symlink("..", "snapshots/up")
+        targets = ["../private.csv", os.path.abspath("private.csv"), "up/private.csv", "../snapshots.old/2.csv"]
+
+        # The sandbox lets the module read the system's programs, so it wouldn't stop the last one.
+        for target in [*targets, "../snapshots.old", "../missing.csv", shutil.which("sh")]:
+            os.symlink(target, "snapshots/2.csv")
+            with self.subTest(target):
+                self.assert_refused("snapshots/2.csv: it's a link that leads out of the folder")
+            os.remove("snapshots/2.csv")
+
+    def test_a_broken_link_is_not_skipped(self):
+        os.symlink("missing", "snapshots/2.csv")
+        self.assert_refused("snapshots/2.csv: No such file or directory")
+
+    def test_a_named_pipe_is_refused_and_not_waited_for(self):
+        os.mkfifo("snapshots/2.csv")
+        self.assert_refused("snapshots/2.csv: it isn't a regular file")
 
 
 class Output(Case):

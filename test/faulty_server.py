@@ -2,7 +2,9 @@
 """Plants faults in a copy of the built program's Python module, and checks that the bridge holds."""
 import os
 import pathlib
+import select
 import shutil
+import socket
 import subprocess
 
 program = os.environ["PROGRAM"]
@@ -27,7 +29,7 @@ def expect(answer, exit_code, message):
     """
     module.write_text(
         f"{original}\n"
-        "import itertools\n"
+        "import itertools, socket\n"
         "real, numbers = FeatureServer.rows_as_of, itertools.count(1)\n"
         "def faulty(self, requests):\n"
         "    number = next(numbers)\n"
@@ -60,6 +62,35 @@ expect("open('snapshots/1.csv').read() and honest()", 0, "2 found")
 expect("open('snapshots/1.csv', 'a')", 1, "PermissionError")
 expect("open('labels.csv')", 1, "PermissionError")
 expect("open('training.csv')", 1, "PermissionError")
+
+# The sandbox holds by itself against a link that leads out, even if the module doesn't look first.
+os.symlink("../labels.csv", "snapshots/link")
+for attempt in [
+    "open('snapshots/link')",
+    "open('snapshots/../labels.csv')",
+    "os.listdir('.')",
+    "open('snapshots/2.csv', 'x')",
+    "open('training.csv', 'w')",
+    "open('new.txt', 'x')",
+    "os.remove('snapshots/1.csv')",
+    "os.truncate('labels.csv', 0)",
+    "os.fork()",
+]:
+    expect(attempt, 1, "PermissionError")
+
+# It can't use the network, even on this machine, where something really is listening.
+for family, kind, address, attempt in [
+    (socket.AF_INET, socket.SOCK_STREAM, ("127.0.0.1", 0), "connect({!r})"),
+    (socket.AF_INET, socket.SOCK_DGRAM, ("127.0.0.1", 0), "sendto(b'features', {!r})"),
+    (socket.AF_UNIX, socket.SOCK_STREAM, "local.socket", "connect({!r})"),
+]:
+    with socket.socket(family, kind) as listener:
+        listener.bind(address)
+        if kind == socket.SOCK_STREAM:
+            listener.listen()
+        call = f"socket.socket({family:d}, {kind:d}).{attempt.format(listener.getsockname())}"
+        expect(call, 1, "PermissionError")
+        assert not select.select([listener], [], [], 0)[0], f"{call} got through"
 
 # These labels take three requests. A fault in any response ends the run, and no request follows it.
 entities = [f"e{number:04}" for number in range(2_500)]

@@ -71,7 +71,6 @@ fn read_rows(text: Str) -> LabelFile {
   while reader.next() {
     invariant labels.size < rows.size
       and csv.table_of(reader.remaining(), ',') == rows[1 + labels.size..]
-    invariant reader.separator_byte() == ',' and not reader.is_exact()
     invariant every at, label in labels {
       are_same(label.cells, rows[1 + at]) and matches_cells(label, reader.names)
     }

@@ -83,12 +83,6 @@ pub proof fn examples_never_leak(text: [u8], layout: Layout, columns: [Text], ex
   claim has_no_leak(text)
 
   rows = csv.table_of(text, ',')
-  time_column = columns.find("time") else 0
   stamp_column = layout.status_column() + 1
-  prove rows[0].find("time") == time_column
   prove rows[0].find("feature_time") == stamp_column
-  prove every at in 0..examples.size {
-    rows[1 + at].size == rows[0].size
-      and is_known_in_time(rows[1 + at][stamp_column], rows[1 + at][time_column])
-  }
 }

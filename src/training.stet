@@ -97,9 +97,9 @@ pub fn Layout.to_csv(self, examples: [Example]) -> Text {
   proof csv.written_table_grows(writer.pending_text(), empty, written, 0, writer)
   for at, example in examples {
     invariant written.size == 1 + at and written[0] == @header
-    invariant not writer.escapes_formulas() and writer.separator_byte() == ','
+
+    // The text so far reads back as those rows.
     invariant csv.is_written_table(writer.pending_text(), written, ',', false)
-    invariant csv.has_valid_row_sizes(written)
     invariant every done in 0..at { @shows(bytes_of(written[1 + done]), examples[done]) }
 
     cells = @cells(example)

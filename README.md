@@ -35,23 +35,46 @@ Everything is held in memory. Two million labels and two million snapshot rows t
 the larger of the two processes used 1.5 GB.
 
 ## What's proved
-- A label is never paired with a row from after its time, or from another entity.
-- Of the rows that the server returned, a label gets the latest at or before its time. It gets none
-  only if none of them qualifies.
-- The requests cover every label's time, all of them are sent, and no returned row is lost or made up.
-- The join keeps every label, in order. Each goes to the CSV writer as one row, with its own cells
-  unchanged, and then either `found` and its feature's values, or `missing` and empty cells.
+These hold for the whole command, from the text that it reads to the text that it writes, whatever
+the server answers. They're stated at the top of src/main.stet, in the terms of src/promises.stet.
+
+- Read back as CSV, the training file has a header, and then one row for each row of the labels file,
+  in order, with the label's own cells unchanged.
+- The server was asked about each label's entity, as of the label's time or later. Both come from the
+  label's own cells.
+- Of the rows that the server returned for that entity, a label has the latest at or before its time:
+  `found`, the row's stamp and its values. If there's no such row, it has `missing` and empty cells.
+- The header has the labels' columns, `feature_status`, `feature_time` and the server's feature
+  names, with no name twice, and every row has its cells in that order.
+- No row's `feature_time` is after its `time`.
+- The report has one line for each missing label, in order, and then the right counts.
+- No request follows a rejected response, and nothing is saved after one.
+- The bridge changes no file except by saving `--out`, and only after the system has told it that
+  this isn't the labels file or inside the snapshot folder.
+- Apart from `--help`, exit code 0 means that the file was saved and the report was printed.
+
+The proofs stop at the server's responses, and at the calls that read and write files. They take the
+meaning of CSV and of RFC 3339 from Stet's library. They don't say that a run succeeds.
 
 ## What's checked on every run
 - A response is rejected as it arrives if a row is stamped after the requested time, if a row is for
   an entity that wasn't requested, or if the rows aren't in entity-then-time order. The run then
-  ends, and the training file is left as it was.
+  ends, and the training file is left as it was. The same happens if a row that a label needs doesn't
+  have one value for each feature.
 - The Python module runs in a sandbox. It can read the snapshot folder and the system's programs and
   libraries, and it can't write files or use the network.
 
 ## What's only tested
-- The Python module. If it left a row out or gave one a false stamp, the bridge couldn't tell.
-- Reading labels and times, the `feature_time` cell, CSV quoting, the report, and the command that
-  connects the proved parts. The built program is compared with a plain model on 55,000 labels.
+- The Python module, including which files in the folder it reads. If it left a row out, gave one a
+  false stamp or put values under the wrong name, the bridge couldn't tell.
+- That Python and Stet read a time as the same instant, on about 15,000 spellings, and that both
+  refuse one that they'd have to guess at or round.
+- That good input is accepted. The built program is compared with a plain model on 55,000 labels,
+  with snapshots in every order of their columns.
+- What a report line says, including its line number, that times are written in UTC, the error
+  messages, and which exit code a failure gets.
+- That the server is given the `--snapshots` folder, and that its sandbox refuses writes, the team's
+  other files, links that lead to them, and TCP, UDP and Unix sockets.
 - That a kill, a power loss or a failing disk leaves the old training file or the whole new one, and
-  that the output can't replace an input.
+  that a link can't get `--out` past the check for an input. A link that's changed during the run
+  isn't noticed.

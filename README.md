@@ -67,7 +67,7 @@ meaning of CSV and of RFC 3339 from Stet's library. They don't say that a run su
 ## What's only tested
 - The Python module, including which files in the folder it reads. If it left a row out, gave one a
   false stamp or put values under the wrong name, the bridge couldn't tell.
-- That Python and Stet read a time as the same instant, on about 15,000 spellings, and that both
+- That Python and Stet read a time as the same instant, on over 14,000 spellings, and that both
   refuse one that they'd have to guess at or round.
 - That good input is accepted. The built program is compared with a plain model on 55,000 labels,
   with snapshots in every order of their columns.

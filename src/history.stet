@@ -20,6 +20,11 @@ pub spec fn are_all_served(rows: [Row]) -> Bool {
     }
 }
 
+// A call that breaks one of the port's guarded claims has no result.
+spec fn was_none_rejected() -> Bool {
+  every call in Features.rows_as_of.calls { call.result is some(:ok(_)) }
+}
+
 pub fn requests_for(events: [Label]) -> Requests {
   // Every label is covered, and no request goes past the labels.
   claim every label in events {
@@ -65,10 +70,9 @@ pub fn fetch(server: Server, requests: Requests, batch_size: Int = 1000) -> List
     }
   }
 
-  // Nothing more is asked of a server once one of its responses has been rejected.
-  claim before Features.rows_as_of(_, _) {
-    every call in Features.rows_as_of.calls { call.result is some(:ok(_)) }
-  }
+  // Once a response has been rejected, nothing more is asked, and no rows are returned.
+  claim before Features.rows_as_of(_, _) { was_none_rejected() }
+  claim if succeeds { was_none_rejected() }
 
   entities = requests.keys().sorted()
 

@@ -26,9 +26,10 @@ Options is cli.Cli { snapshots as "--snapshots FOLDER" }
 
 type Failure = bad_file(Text) | rejected(Text) | stopped(Text)
 
-// A fetch stops at the first rejected response, and a run has no other way to ask again.
+// A fetch stops at the first rejected response. A run can't then ask again, or save without it.
 claim before history.fetch(_, _, _) { not history.fetch called }
 claim never uses Features.rows_as_of except [history.fetch]
+claim before io.save(_, _, _) { history.fetch returned _ }
 
 // What's saved is the training file for the labels that the command line names.
 claim before io.save(_, text, _) {

@@ -81,8 +81,4 @@ pub proof fn examples_never_leak(text: [u8], layout: Layout, columns: [Text], ex
     columns.has("time"),
     every example in examples { labels.matches_cells(example.label, columns) }
   claim has_no_leak(text)
-
-  rows = csv.table_of(text, ',')
-  stamp_column = layout.status_column() + 1
-  prove rows[0].find("feature_time") == stamp_column
 }

@@ -1,5 +1,6 @@
 #!/usr/bin/env python3
 """Runs the built program among real links and subfolders, and checks what it reads and writes."""
+import concurrent.futures
 import os
 import pathlib
 import shutil
@@ -26,6 +27,19 @@ def all_files():
 def bridge(snapshots="snapshots", out="training.csv", stdout=subprocess.PIPE):
     command = [PROGRAM, "--snapshots", snapshots, "--labels", "labels.csv", "--out", out]
     return subprocess.run(command, stdout=stdout, stderr=subprocess.PIPE, text=True, timeout=60)
+
+
+def bridge_during(change):
+    """Calls `change` while the bridge is reading its labels, which come through a pipe to hold it there."""
+    os.rename("labels.csv", "labels.kept")
+    os.mkfifo("labels.csv")
+    with concurrent.futures.ThreadPoolExecutor() as pool:
+        run = pool.submit(bridge)
+        with open("labels.csv", "w") as pipe:
+            os.rename("labels.kept", "labels.csv")
+            change()
+            pipe.write(LABELS)
+        return run.result()
 
 
 class Case(unittest.TestCase):
@@ -104,6 +118,20 @@ class Output(Case):
             with self.subTest(out):
                 self.assert_refused("--out is inside the snapshot folder", out=out)
         self.assert_refused("--out is inside the snapshot folder", snapshots="folder", out="snapshots/2.csv")
+
+    def test_it_cannot_become_a_link_to_an_input_during_the_run(self):
+        for target, message in [
+            ("labels.csv", "--out would overwrite the labels"),
+            ("snapshots/1.csv", "--out is inside the snapshot folder"),
+            ("snapshots/2.csv", "--out is inside the snapshot folder"),
+        ]:
+            with self.subTest(target):
+                self.setUp()
+                before = all_files()
+                result = bridge_during(lambda: os.symlink(target, "training.csv"))
+                self.assertEqual((result.returncode, result.stderr), (1, f"bridge: {message}\n"))
+                os.remove("training.csv")
+                self.assertEqual(all_files(), before)
 
     def test_it_can_lead_somewhere_else(self):
         os.mkdir("snapshots.out")

@@ -52,12 +52,15 @@ claim before io.write_stdout(text) {
   }
 }
 
-// The only change to a file is an atomic save of --out, which was seen not to be an input.
+// The only change to a file is an atomic save of --out. It was seen not to be an input once the text
+// was ready, so none of the run's slow work comes between that look and the save.
 claim never uses files except [files.read, io.save]
 
 claim before io.save(path, _, _) {
   any cli.read<Options>(_, _, _, _, _) returned options {
-    path == options.out.path() and is_apart_from_inputs(options)
+    path == options.out.path()
+      and Layout.to_csv returned _
+      and after Layout.to_csv(_, _) returned _ { is_apart_from_inputs(options) }
   }
 }
 

@@ -49,8 +49,8 @@ the server answers. They're stated at the top of src/main.stet, in the terms of 
 - No row's `feature_time` is after its `time`.
 - The report has one line for each missing label, in order, and then the right counts.
 - No request follows a rejected response, and nothing is saved after one.
-- The bridge changes no file except by saving `--out`, and only after the system has told it that
-  this isn't the labels file or inside the snapshot folder.
+- The bridge changes no file except by saving `--out`. Once the text is ready, and before it saves,
+  it checks that this isn't the labels file or inside the snapshot folder.
 - Apart from `--help`, exit code 0 means that the file was saved and the report was printed.
 
 The proofs stop at the server's responses, and at the calls that read and write files. They take the
@@ -76,5 +76,5 @@ meaning of CSV and of RFC 3339 from Stet's library. They don't say that a run su
 - That the server is given the `--snapshots` folder, and that its sandbox refuses writes, the team's
   other files, links that lead to them, and TCP, UDP and Unix sockets.
 - That a kill, a power loss or a failing disk leaves the old training file or the whole new one, and
-  that a link can't get `--out` past the check for an input. A link that's changed during the run
-  isn't noticed.
+  that a link can't get `--out` past the check for an input. A link that's changed in the instant
+  between the last check and the save isn't noticed.

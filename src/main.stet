@@ -52,8 +52,8 @@ claim before io.write_stdout(text) {
   }
 }
 
-// The only change to a file is an atomic save of --out. It was seen not to be an input once the text
-// was ready, so none of the run's slow work comes between that look and the save.
+// The only change to a file is an atomic save of --out. It was seen not to be an input once the
+// text was ready, so none of the run's slow work comes between that look and the save.
 claim never uses files except [files.read, io.save]
 
 claim before io.save(path, _, _) {
@@ -142,6 +142,9 @@ fn run(options: Options) {
   }
 
   proof promises.examples_never_leak(text, layout, file.columns, examples)
+
+  // A link may have changed since the first check, which only saves the user a long wait.
+  check_output_is_no_input(options)
   io.save(options.out.path(), text)
   io.write_stdout(training.report(examples))
 }

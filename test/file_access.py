@@ -133,6 +133,24 @@ class Output(Case):
                 os.remove("training.csv")
                 self.assertEqual(all_files(), before)
 
+    def test_it_cannot_be_where_the_report_goes(self):
+        refusal = (1, "bridge: --out is standard output, where the report goes\n")
+        os.symlink("/dev/stdout", "link.csv")
+        for out in ["/dev/stdout", "/dev/fd/1", "link.csv"]:
+            with self.subTest(f"{out}, piped"):
+                result = bridge(out=out)
+                self.assertEqual((result.returncode, result.stderr, result.stdout), (*refusal, ""))
+
+        for out in ["/dev/stdout", "/dev/fd/1", "link.csv", "printed.csv"]:
+            with self.subTest(f"{out}, redirected"), open("printed.csv", "w") as file:
+                result = bridge(out=out, stdout=file)
+                self.assertEqual((result.returncode, result.stderr, os.path.getsize("printed.csv")), (*refusal, 0))
+
+    def test_it_can_be_thrown_away_with_or_without_the_report(self):
+        self.assertEqual(bridge(out=os.devnull).stdout, "1 label: 1 found, 0 missing\n")
+        result = bridge(out=os.devnull, stdout=subprocess.DEVNULL)
+        self.assertEqual((result.returncode, result.stderr), (0, ""))
+
     def test_it_can_lead_somewhere_else(self):
         os.mkdir("snapshots.out")
         os.symlink("snapshots.out/new.csv", "training.csv")

@@ -40,6 +40,7 @@ pub spec fn are_same(cells: [Text], written: [List<u8>]) -> Bool {
 
 // True if the text's first row is the file's columns, and each row after that is its next label.
 pub spec fn is_read_from(file: LabelFile, text: [u8]) -> Bool {
+  opaque
   rows = csv.table_of(csv.without_bom(text, true), ',')
   rows.size == 1 + file.labels.size
     and are_same(file.columns, rows[0])

@@ -24,6 +24,8 @@ data Options {
 
 Options is cli.Cli { snapshots as "--snapshots FOLDER" }
 
+const standard_output: Path = "/dev/stdout"
+
 type Failure = bad_file(Text) | rejected(Text) | stopped(Text)
 
 // A fetch stops at the first rejected response. A run can't then ask again, or save without it.
@@ -52,15 +54,17 @@ claim before io.write_stdout(text) {
   }
 }
 
-// The only change to a file is an atomic save of --out. It was seen not to be an input once the
-// text was ready, so none of the run's slow work comes between that look and the save.
+// The only change to a file is an atomic save of --out. It was seen to be used for nothing else
+// once the text was ready, so none of the run's slow work comes between that look and the save.
 claim never uses files except [files.read, io.save]
 
 claim before io.save(path, _, _) {
   any cli.read<Options>(_, _, _, _, _) returned options {
     path == options.out.path()
       and Layout.to_csv returned _
-      and after Layout.to_csv(_, _) returned _ { is_apart_from_inputs(options) }
+      and after Layout.to_csv(_, _) returned _ {
+        is_apart_from_inputs(options) and is_apart_from_report(options)
+      }
   }
 }
 
@@ -69,6 +73,12 @@ spec fn is_apart_from_inputs(options: Options) -> Bool {
     and any file_details.resolve_link(out) returned target {
       out == options.out.path() and io.is_within(target, options.snapshots.path()) returned false
     }
+}
+
+// A device such as a terminal or /dev/null keeps nothing, so it can take both.
+spec fn is_apart_from_report(options: Options) -> Bool {
+  io.is_same_file(options.out.path(), standard_output) returned false
+    or any io.stat(path) returned stat { path == options.out.path() and stat?.kind == :char_device }
 }
 
 fn check_output_is_no_input(options: Options) {

@@ -65,6 +65,7 @@ spec fn is_known_in_time(feature_time: [u8], label_time: [u8]) -> Bool {
 // The harm that must never happen, as someone who has only the file would look for it: by the names
 // in its header, and with none of the program's own types.
 pub spec fn has_no_leak(text: [u8]) -> Bool {
+  opaque
   rows = csv.table_of(text, ',')
   rows.size > 0
     and rows[0].find("time") is some(time_column)

@@ -62,6 +62,7 @@ pub spec fn Layout.shows(self, cells: [List<u8>], example: Example) -> Bool {
 
 // True if a CSV reader finds the header in the text, and then one row for each example, in order.
 pub spec fn Layout.is_file_of(self, text: [u8], examples: [Example]) -> Bool {
+  opaque
   rows = csv.table_of(text, ',')
   rows.size == 1 + examples.size
     and are_same(@header, rows[0])
@@ -119,6 +120,7 @@ pub fn Layout.to_csv(self, examples: [Example]) -> Text {
 
 // True if the text has a line for each label with no feature, in order, and then the counts.
 pub spec fn is_report_of(text: [u8], examples: [Example]) -> Bool {
+  opaque
   missing = examples.filter(example => example.feature is none)
   total = decimal_with_commas(examples.size)
     + if examples.size == 1 { " label: " } else { " labels: " }

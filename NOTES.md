@@ -30,8 +30,9 @@
   are ignored. A folder with no snapshots is refused. So is a .csv name that's a pipe, a device, a
   broken link or a link that leads out of the folder.
 - Features are written in the column order of the snapshot whose name sorts first.
-- A run is refused if the training file would have two columns with the same name, or if `--out` is
-  the labels file or is inside the snapshot folder, even by way of a link.
+- A run is refused if the training file would have two columns with the same name.
+- `--out` can't be the labels file or inside the snapshot folder, even by way of a link. Nor can it
+  be standard output, which gets the report, unless that's a device such as a terminal or /dev/null.
 - Cells are written as they were read, even ones that a spreadsheet would run as formulas.
   `feature_time` is in UTC, and lines end in LF.
 - The report is printed after the training file is saved, so the file stays if printing fails.

@@ -50,7 +50,8 @@ the server answers. They're stated at the top of src/main.stet, in the terms of 
 - The report has one line for each missing label, in order, and then the right counts.
 - No request follows a rejected response, and nothing is saved after one.
 - The bridge changes no file except by saving `--out`. Once the text is ready, and before it saves,
-  it checks that this isn't the labels file or inside the snapshot folder.
+  it checks that this isn't the labels file, inside the snapshot folder, or the file or pipe that
+  gets the report.
 - Apart from `--help`, exit code 0 means that the file was saved and the report was printed.
 
 The proofs stop at the server's responses, and at the calls that read and write files. They take the

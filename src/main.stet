@@ -81,11 +81,18 @@ spec fn is_apart_from_report(options: Options) -> Bool {
     or any io.stat(path) returned stat { path == options.out.path() and stat?.kind == :char_device }
 }
 
-fn check_output_is_no_input(options: Options) {
-  claim if succeeds { is_apart_from_inputs(options) }
+fn check_output(options: Options) {
+  claim if succeeds {
+    is_apart_from_inputs(options) and is_apart_from_report(options)
+  }
 
   if io.is_same_file(options.out.path(), options.labels.path()) {
     fail Failure.bad_file("--out would overwrite the labels")
+  }
+
+  if io.is_same_file(options.out.path(), standard_output)
+      and io.stat(options.out.path())?.kind != :char_device {
+    fail Failure.bad_file("--out is standard output, where the report goes")
   }
 
   // For a missing folder, is_within would look at its parents, which the limits don't allow.
@@ -139,7 +146,7 @@ fn join_features(server: Server, file: LabelFile) -> List<join.Example> {
 }
 
 fn run(options: Options) {
-  check_output_is_no_input(options)
+  check_output(options)
   file = read_labels(options)
   server = start_server(grants.readable(options.snapshots.path()))
   layout = Layout(file.columns, server.feature_names()) catch clash {
@@ -154,7 +161,7 @@ fn run(options: Options) {
   proof promises.examples_never_leak(text, layout, file.columns, examples)
 
   // A link may have changed since the first check, which only saves the user a long wait.
-  check_output_is_no_input(options)
+  check_output(options)
   io.save(options.out.path(), text)
   io.write_stdout(training.report(examples))
 }

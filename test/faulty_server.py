@@ -22,13 +22,23 @@ pathlib.Path("labels.csv").write_text("entity,time\nann,2026-03-02T00:00:00Z\nbo
 training = pathlib.Path("training.csv")
 
 
+def expect_patched(patch, exit_code, message):
+    """Runs the bridge with `patch` added to the module, and returns what went to standard error."""
+    module.write_text(f"{original}\n{patch}")
+    training.write_text("old")
+    command = [copy, "--snapshots", "snapshots", "--labels", "labels.csv", "--out", training]
+    result = subprocess.run(command, capture_output=True, text=True)
+    assert result.returncode == exit_code and message in result.stdout + result.stderr, (patch, result)
+    assert (training.read_text() == "old") == (exit_code != 0), patch
+    return result.stderr
+
+
 def expect(answer, exit_code, message):
     """Runs the bridge with a server that returns `answer`, in which `honest` gives the right rows.
 
     The answer can also use `number`, which counts the requests from 1. Returns how many were made.
     """
-    module.write_text(
-        f"{original}\n"
+    patch = (
         "import itertools, socket\n"
         "real, numbers = FeatureServer.rows_as_of, itertools.count(1)\n"
         "def faulty(self, requests):\n"
@@ -38,12 +48,7 @@ def expect(answer, exit_code, message):
         f"    return {answer}\n"
         "FeatureServer.rows_as_of = faulty\n"
     )
-    training.write_text("old")
-    command = [copy, "--snapshots", "snapshots", "--labels", "labels.csv", "--out", training]
-    result = subprocess.run(command, capture_output=True, text=True)
-    assert result.returncode == exit_code and message in result.stdout + result.stderr, (answer, result)
-    assert (training.read_text() == "old") == (exit_code != 0), answer
-    return result.stderr.count("[request]")
+    return expect_patched(patch, exit_code, message).count("[request]")
 
 
 expect("honest()", 0, "2 labels: 2 found, 0 missing")
@@ -55,7 +60,15 @@ expect("[('ann', 2, ['x']), ('ann', 1, ['x'])]", 3, BROKEN_RULE)
 expect("[('cy', 1, ['x'])]", 3, BROKEN_RULE)
 expect("[('ann', -10**30, ['x'])]", 3, "rejected: it can't be read as rows")
 expect("[('ann', 1, [])]", 3, "rejected: a row doesn't have one value for each feature")
-expect("os._exit(0)", 1, "fetching the features stopped")
+
+# A crash gets the same exit code and message, whichever call it's in.
+for crash in ["os._exit(0)", "os.abort()", "bytearray(2**60)"]:
+    for patch in [
+        f"FeatureServer._load_file = lambda *_: {crash}",
+        f"FeatureServer.__init__ = lambda *_: None\nFeatureServer.feature_names = property(lambda _: {crash})",
+        f"FeatureServer.rows_as_of = lambda *_: {crash}",
+    ]:
+        expect_patched(patch, 1, "bridge: fetching the features stopped")
 
 # The module can read its snapshots, but can't change them or look at the labels or the output.
 expect("open('snapshots/1.csv').read() and honest()", 0, "2 found")

@@ -33,6 +33,9 @@ claim before history.fetch(_, _, _) { not history.fetch called }
 claim never uses Features.rows_as_of except [history.fetch]
 claim before io.save(_, _, _) { history.fetch returned _ }
 
+// A crash in Python is a panic in its caller, so only the function that catches those may call it.
+claim never uses Features except [fetch_rows]
+
 // What's saved is the training file for the labels that the command line names.
 claim before io.save(_, text, _) {
   any cli.read<Options>(_, _, _, _, _) returned options {

@@ -29,7 +29,8 @@ and saves every label, in its original order:
   feature columns. Rows and columns can be in any order.
 - **Times** are RFC 3339, with `Z` or an offset, and are compared to the nanosecond.
 - **Exit codes** are 0 for success, even with missing features, 1 for a bad file or a server that
-  crashed, 2 for a wrong option, and 3 if the server's response was rejected.
+  crashed, 2 for a wrong option or if Python can't be started, and 3 if the server's response was
+  rejected.
 
 Everything is held in memory. Two million labels and two million snapshot rows took 22 seconds, and
 the larger of the two processes used 1.5 GB.

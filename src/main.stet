@@ -11,7 +11,7 @@ import tasks
 import ./features { Features, Row, Server }
 import ./history
 import ./join
-import ./labels { Label, LabelFile }
+import ./labels { LabelFile }
 import ./promises
 import ./training { Layout }
 
@@ -121,42 +121,55 @@ fn start_server(snapshots: grants.Readable) -> Server {
   }
 }
 
-// A response that breaks one of the port's guarded claims panics. Isolating the calls turns that
-// into a message and an exit code of its own.
-fn fetch_rows(server: Server, events: [Label]) -> List<Row> {
-  claim if succeeds { features.ordered(result) }
-  claim if succeeds { history.are_all_served(result) }
-  claim if succeeds {
-    every label in events { history.was_asked_about(label) }
-  }
+// What the server supplies: the names of its features, which complete the layout, and its rows.
+data Fetched { layout: Layout, rows: List<Row> }
 
-  requests = history.requests_for(events)
-  tasks.isolated(() => history.fetch(server, requests)) catch e {
-    fail match e {
-      history.Unreadable(_) => Failure.rejected("it can't be read as rows")
-      tasks.StopReport(_) if runtime.last_stop()?.kind == "Ensures" => Failure.rejected(
-        "a row wasn't requested, is after the requested time, or is out of entity-then-time order"
-      )
-      tasks.StopReport(report) => Failure.stopped("fetching the features stopped: {report}")
-    }
-  }
+spec fn is_fetched_for(fetched: Fetched, file: LabelFile) -> Bool {
+  Layout.new returned fetched.layout
+    and promises.is_layout_of(fetched.layout, file)
+    and history.fetch returned fetched.rows
+    and features.ordered(fetched.rows)
+    and history.are_all_served(fetched.rows)
+    and every label in file.labels { history.was_asked_about(label) }
 }
 
-fn join_features(server: Server, file: LabelFile) -> List<join.Example> {
-  claim if succeeds { promises.are_examples_of(result, file) }
+fn ask_server(snapshots: grants.Readable, file: LabelFile) -> Fetched {
+  claim if succeeds { is_fetched_for(result, file) }
 
-  join.point_in_time(file.labels, fetch_rows(server, file.labels))
+  server = start_server(snapshots)
+  layout = Layout(file.columns, server.feature_names()) catch clash {
+    fail Failure.bad_file("the training file would have two columns named {clash.name}")
+  }
+
+  rows = history.fetch(server, history.requests_for(file.labels)) catch _ {
+    fail Failure.rejected("it can't be read as rows")
+  }
+
+  Fetched { layout, rows }
+}
+
+// A call panics if Python crashes, or if its response breaks one of the port's guarded claims.
+// Isolating the calls gives each of those a message and an exit code of its own.
+fn fetch_rows(snapshots: grants.Readable, file: LabelFile) -> Fetched {
+  claim if succeeds { is_fetched_for(result, file) }
+
+  tasks.isolated(() => ask_server(snapshots, file)) catch tasks.StopReport(report) {
+    if runtime.last_stop()?.kind == "Ensures" {
+      fail Failure.rejected(
+        "a row wasn't requested, is after the requested time, or is out of entity-then-time order"
+      )
+    }
+
+    fail Failure.stopped("fetching the features stopped: {report}")
+  }
 }
 
 fn run(options: Options) {
   check_output(options)
   file = read_labels(options)
-  server = start_server(grants.readable(options.snapshots.path()))
-  layout = Layout(file.columns, server.feature_names()) catch clash {
-    fail Failure.bad_file("the training file would have two columns named {clash.name}")
-  }
-
-  examples = join_features(server, file)
+  Fetched { layout, rows } = fetch_rows(grants.readable(options.snapshots.path()), file)
+  examples = join.point_in_time(file.labels, rows)
+  prove promises.are_examples_of(examples, file)
   text = layout.to_csv(examples) catch _ {
     fail Failure.rejected("a row doesn't have one value for each feature")
   }

@@ -25,7 +25,7 @@ pub spec fn are_examples_of(examples: [Example], file: LabelFile) -> Bool {
 }
 
 // True if the columns are the labels' own, the two marks, and the features that the server named.
-spec fn is_layout_of(layout: Layout, file: LabelFile) -> Bool {
+pub spec fn is_layout_of(layout: Layout, file: LabelFile) -> Bool {
   any Features.feature_names(_) returned names {
     layout.header == file.columns + ["feature_status", "feature_time"] + names
       and layout.feature_count == names.size

@@ -7,11 +7,16 @@ import tempfile
 import unittest
 
 PROGRAM, HOME = os.environ["PROGRAM"], os.getcwd()
+HEADER = ["entity", "time", "spend"]
 TIME = "2026-03-01T00:00:00Z"
 
 # Each run takes a few seconds at most. Work that grew with the square of the size would take minutes.
 SIZE = 200_000
 TIME_LIMIT = 45
+
+
+def nth_time(number):
+    return f"2026-03-01T00:00:00.{number:06}1Z"
 
 
 def write_csv(path, rows):
@@ -31,10 +36,35 @@ class Shapes(unittest.TestCase):
         rows = [line.split(",") for line in pathlib.Path("training.csv").read_text().splitlines()]
         self.assertTrue(rows[1:] == expected, "the rows are wrong")  # A diff would be too slow.
 
+    def assert_each_row_is_found(self, snapshots, rows):
+        labels = [["entity", "time"], *([entity, time] for entity, time, _ in rows)]
+        self.assert_joined(snapshots, labels, [[entity, time, "found", time, spend] for entity, time, spend in rows])
+
     def test_many_features(self):
         names = [f"f{number:06}" for number in range(SIZE)]
         snapshots = [[["entity", "time", *order], ["ann", TIME, *order]] for order in (names, names[::-1])]
         self.assert_joined(snapshots, [["entity", "time"], ["ann", TIME]], [["ann", TIME, "found", TIME, *names]])
+
+    def test_many_label_columns(self):
+        names = [f"c{number:06}" for number in range(SIZE)]
+        labels = [[*names, "entity", "time"], [*names, "ann", TIME]]
+        self.assert_joined([[HEADER, ["ann", TIME, "1"]]], labels, [[*labels[1], "found", TIME, "1"]])
+
+    def test_many_entities(self):
+        rows = [[f"e{number:06}", TIME, str(number)] for number in reversed(range(SIZE))]
+        self.assert_each_row_is_found([[HEADER, *rows]], rows)
+
+    def test_one_long_history(self):
+        rows = [["ann", nth_time(number), str(number)] for number in reversed(range(SIZE))]
+        self.assert_each_row_is_found([[HEADER, *rows]], rows)
+
+    def test_many_snapshots(self):
+        rows = [["ann", nth_time(number), str(number)] for number in range(SIZE // 10)]  # Files cost more.
+        self.assert_each_row_is_found([[HEADER, row] for row in rows], rows)
+
+    def test_many_missing_labels(self):
+        labels = [["bob", TIME]] * SIZE
+        self.assert_joined([[HEADER]], [["entity", "time"], *labels], [["bob", TIME, "missing", "", ""]] * SIZE)
 
 
 unittest.main()

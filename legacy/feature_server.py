@@ -129,10 +129,11 @@ class FeatureServer:
 
     def _find_columns(self, header):
         """Returns the positions of the entity, the time and each feature. The first file names the features."""
+        positions = {name: position for position, name in enumerate(header)}
         for name in KEY_COLUMNS:
-            if name not in header:
+            if name not in positions:
                 raise SnapshotError(f"there's no column named {name}")
-        if len(set(header)) != len(header):
+        if len(positions) != len(header):
             raise SnapshotError("two columns have the same name")
 
         names = [name for name in header if name not in KEY_COLUMNS]
@@ -140,4 +141,4 @@ class FeatureServer:
             self.feature_names = names
         elif set(names) != set(self.feature_names):
             raise SnapshotError(f"its features are {names}, but earlier snapshots have {self.feature_names}")
-        return [header.index(name) for name in (*KEY_COLUMNS, *self.feature_names)]
+        return [positions[name] for name in (*KEY_COLUMNS, *self.feature_names)]

@@ -82,6 +82,7 @@ class Refusals(unittest.TestCase):
             (f"{HEADER}a,noon,5\n", "line 2: expected a time such as 2026-03-01T09:30:00Z"),
             (f"{HEADER}a,{T1},6\n", f"line 2: 'a' already has different values at {T1}"),
             (f'{HEADER}a,{T2},"5\n', "line 2: unexpected end of data"),
+            (f'{HEADER}a,{T2},"5\n' + f"b,{T2},5\n" * 1000, "line 2: unexpected end of data"),
             (f"{HEADER}a,{T2},\udcff\n", "it isn't UTF-8"),
         ]:
             with self.subTest(message), self.assertRaises(SnapshotError) as caught:

@@ -1,5 +1,6 @@
 #!/usr/bin/env python3
 """Tests the Python module by itself, with no bridge in front of it."""
+import itertools
 import pathlib
 import sys
 import tempfile
@@ -88,6 +89,18 @@ class Refusals(unittest.TestCase):
             with self.subTest(message), self.assertRaises(SnapshotError) as caught:
                 load({"1.csv": f"{HEADER}a,{T1},5\n", "2.csv": contents})
             self.assertEqual(str(caught.exception).partition("2.csv: ")[2], message)
+
+    def test_the_line_is_where_the_bad_row_starts(self):
+        neighbors = ["", "\n\n", f"b,{T1},5\n", f'c,{T1},"5\n\n6"\n\n']
+        cells = ["5", '"5\n6\n7"']
+        starts = [f",{T1},", "a,noon,", f"a,{T1},5,", f"first,{T1},", f'a,{T1},"x"y']
+        bad_rows = [start + cell for start in starts for cell in cells] + [f'a,{T1},"5']
+        for before, bad_row, after, ending in itertools.product(neighbors, bad_rows, neighbors, ["\n", "\r\n"]):
+            good_part = f"{HEADER}first,{T1},1\n{before}"
+            contents = f"{good_part}{bad_row}\n{after}".replace("\n", ending)
+            line = good_part.count("\n") + 1
+            with self.subTest(contents):
+                self.assertRaisesRegex(SnapshotError, f"1.csv: line {line}: ", load, {"1.csv": contents})
 
     def test_a_folder_without_snapshots_is_refused(self):
         self.assertRaisesRegex(SnapshotError, "no .csv files", load, {"notes.txt": ""})

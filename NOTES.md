@@ -25,7 +25,7 @@
 - A time is refused if it has no offset, is only a date, is a leap second or has more than nine
   decimal places, since guessing or rounding could leak. A snapshot's year can't be 0000.
 - A label or a snapshot row with an empty entity, a bad time or the wrong number of cells stops the
-  run, and its line is named. Blank lines are skipped.
+  run, and its first line is named. Blank lines are skipped.
 - In the snapshot folder, hidden files, subfolders and names that don't end in .csv (in any case)
   are ignored. A folder with no snapshots is refused. So is a .csv name that's a pipe, a device, a
   broken link or a link that leads out of the folder.

@@ -99,16 +99,24 @@ class FeatureServer:
                 yield entity, time, values
 
     def _load_file(self, path, tables):
+        line = 1  # Where the current row starts. The reader only knows where it ends.
+
+        def rows_of(reader):
+            nonlocal line
+            for cells in reader:
+                if cells:
+                    yield cells
+                line = reader.line_num + 1
+
         try:
             with open(path, encoding="utf-8-sig", newline="") as file:
-                reader = csv.reader(file, strict=True)
-                self._load_rows((cells for cells in reader if cells), tables)
+                self._load_rows(rows_of(csv.reader(file, strict=True)), tables)
         except OSError as error:
             raise SnapshotError(f"{path}: {error.strerror}") from error
         except UnicodeDecodeError as error:
             raise SnapshotError(f"{path}: it isn't UTF-8") from error
         except (csv.Error, SnapshotError) as error:
-            raise SnapshotError(f"{path}: line {max(reader.line_num, 1)}: {error}") from error
+            raise SnapshotError(f"{path}: line {line}: {error}") from error
 
     def _load_rows(self, rows, tables):
         header = next(rows, [])

@@ -61,6 +61,13 @@ test "bad labels leave the old training file alone" with scenarios {
   })
 }
 
+test "a clash of columns with no name says so" with scenarios {
+  with_tool(() => {
+    write_file("labels.csv", "entity,time,,\n")
+    expect_refusal(command, 1, "the training file would have two columns named \"\"")
+  })
+}
+
 test "snapshots that can't be loaded leave the old training file alone" with scenarios {
   with_tool(() => {
     expect_refusal(

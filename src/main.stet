@@ -138,7 +138,9 @@ fn ask_server(snapshots: grants.Readable, file: LabelFile) -> Fetched {
 
   server = start_server(snapshots)
   layout = Layout(file.columns, server.feature_names()) catch clash {
-    fail Failure.bad_file("the training file would have two columns named {clash.name}")
+    // A LogLine quotes a name that's empty or isn't a plain word.
+    message: LogLine = "the training file would have two columns named {clash.name}"
+    fail Failure.bad_file("{message}")
   }
 
   rows = history.fetch(server, history.requests_for(file.labels)) catch _ {

@@ -191,7 +191,8 @@ fn report_error(exit_code: u8, message: Str) -> u8 {
 fn main() -> u8 {
   // Apart from --help, it only reports success if it has saved the file and printed the report.
   claim if result == 0 {
-    cli.read<Options> failed _ or (io.save returned _ and io.write_stdout returned _)
+    cli.read<Options> failed cli.Error { reason: :help, .. }
+      or (io.save returned _ and io.write_stdout returned _)
   }
 
   options = cli.read<Options>("bridge") catch e { return cli.report(e) }

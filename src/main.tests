@@ -51,6 +51,19 @@ test "with no labels, the training file is just its header" with scenarios {
   })
 }
 
+test "a wrong command line isn't reported as success" with scenarios {
+  with_tool(() => {
+    expect_refusal(
+      "--labels labels.csv --out training.csv",
+      2,
+      "--snapshots is needed (see --help)",
+    )
+    expect run_command("{command} --force").exit_code == 2
+    expect run_command("{command} --help").exit_code == 0
+    expect read_file("training.csv") == "old"
+  })
+}
+
 test "bad labels leave the old training file alone" with scenarios {
   with_tool(() => {
     expect_refusal(command.replace("labels.csv", "nope"), 1, "nope: no such file or folder")

@@ -8,6 +8,19 @@
 - **Is there one feature table or several?** One. Every snapshot has the same columns, and a label
   gets one whole row. An empty cell in that row isn't filled in from an older row.
 - **Are missing features a failure?** No. They're marked and reported, and the exit code is 0.
+- **Must a file end in a line break?** Not here, as in CSV's standard. So a file that's cut short in
+  its last cell passes for a whole one: a feature of 120.50 can become 12, and a label's offset of
+  +05:30 can become +05, which lets it see half an hour ahead. Requiring the break would catch that,
+  but would refuse some good files, and still miss a cut between rows.
+- **Should data that's ignored in the snapshot folder stop the run?** It doesn't. If the newest
+  snapshot is a .csv.gz or a subfolder of parts, labels get older features with no warning. Refusing
+  those would also refuse a folder that keeps its archives there.
+- **Is the server trusted to serve every row, with its true stamp?** Yes. If it leaves one out, a
+  label gets a stale feature, and if it backdates one, a later value leaks. To notice, the bridge
+  would have to read the snapshots itself.
+- **How long may the server take?** There's no limit, so one that hangs has to be interrupted.
+- **Can the team's files be under /usr, as in many containers?** The sandbox lets the module read
+  the system's folders, such as all of /usr, so it doesn't hide files that are kept there.
 
 ## Rules that must always hold
 1. An event never sees a feature from after its own time, or from another entity.
@@ -16,7 +29,8 @@
 4. A response is rejected as it arrives if it has a row stamped after the requested time, or if its
    rows aren't in entity-then-time order.
 5. A run never leaves half a training file, and never overwrites its own inputs.
-6. The Python module can read the snapshot folder, and none of the team's other files.
+6. The Python module can read the snapshot folder, and none of the team's other files, as long as
+   they're outside the system's folders.
 
 ## Other rules
 - Entities match exactly, with no trimming or change of case, and are ordered by their UTF-8 bytes.
@@ -24,6 +38,7 @@
 - A feature never expires, however long before the label it was stamped.
 - A time is refused if it has no offset, is only a date, is a leap second or has more than nine
   decimal places, since guessing or rounding could leak. A snapshot's year can't be 0000.
+- An offset can also be written as +0530 or +05, and a space can stand for the `T`.
 - A label or a snapshot row with an empty entity, a bad time or the wrong number of cells stops the
   run, and its first line is named. Blank lines are skipped.
 - In the snapshot folder, hidden files, subfolders and names that don't end in .csv (in any case)

@@ -63,8 +63,8 @@ meaning of CSV and of RFC 3339 from Stet's library. They don't say that a run su
   an entity that wasn't requested, or if the rows aren't in entity-then-time order. The run then
   ends, and the training file is left as it was. The same happens if a row that a label needs doesn't
   have one value for each feature.
-- The Python module runs in a sandbox. It can read the snapshot folder and the system's programs and
-  libraries, and it can't write files or use the network.
+- The Python module runs in a sandbox. It can read the snapshot folder and the system's folders,
+  such as all of /usr, and it can't write files or use the network.
 
 ## What's only tested
 - The Python module, including which files in the folder it reads. If it left a row out, gave one a
@@ -73,8 +73,10 @@ meaning of CSV and of RFC 3339 from Stet's library. They don't say that a run su
   refuse one that they'd have to guess at or round.
 - That good input is accepted. The built program is compared with a plain model on 55,000 labels,
   with snapshots in every order of their columns.
+- That a run stays quick with 200,000 features, label columns, entities or rows for one entity, or
+  with 20,000 snapshots.
 - What a report line says, including its line number, that times are written in UTC, the error
-  messages, and which exit code a failure gets.
+  messages, and which exit code a failure gets, including a crash in any call to the server.
 - That the server is given the `--snapshots` folder, and that its sandbox refuses writes, the team's
   other files, links that lead to them, and TCP, UDP and Unix sockets.
 - That a kill, a power loss or a failing disk leaves the old training file or the whole new one, and

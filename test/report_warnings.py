@@ -2,6 +2,7 @@
 """Runs the built program on real folders, and checks the warnings in its report."""
 import os
 import pathlib
+import random
 import subprocess
 import tempfile
 import unittest
@@ -67,6 +68,88 @@ class Examples(unittest.TestCase):
     def test_a_refused_run_has_no_report(self):
         start_with({"s/a.csv": f"{SNAPSHOT}ann,2026-03-08T00:0", "s/notes.txt": "about", "l.csv": LABELS})
         self.assertEqual(bridge(), (1, "", "bridge: s/a.csv: line 3: expected 3 cells, but found 2\n"))
+
+
+# Parts of a name, and how the report shows them. Among these, the order of the bytes isn't that of
+# the characters, of what's shown, or of the stand-ins that Python and Stet have for a bad byte.
+NAME_PARTS = {
+    **{text.encode(): text for text in ["a", "B", " ", ".", ".csv", "é", "\uff5e", "\U0001f600", "\ufffd"]},
+    **{text.encode(): "\ufffd" for text in ["\n", "\r", "\x1b", "\x7f", "\x85", "\u2028", "\u202e"]},
+    b"\xff": "\ufffd",
+    b"\xc0": "\ufffd",
+    b"\xe2\x82": "\ufffd",
+}
+SUFFIXES = ["", ".csv", ".csv", ".CSV", ".csv.gz", ".parquet"]
+
+
+def make_entry(rng, name, contents):
+    """Puts something in the snapshot folder. If it can hold data, it holds `contents`."""
+    path, elsewhere = f"s/{name}", f".kept/{name}"
+    kinds = ["file", "file", "folder", "link to a file", "link to a folder"]
+    if not name.lower().endswith(".csv"):  # Under a snapshot's name, these are refused.
+        kinds += ["pipe", "broken link", "looping link", "link that leads out"]
+
+    match rng.choice(kinds):
+        case "file":
+            write(path, contents)
+        case "folder":
+            write(f"{path}/part.csv", contents)
+        case "link to a file":
+            write(f"s/{elsewhere}", contents)
+            os.symlink(elsewhere, path)
+        case "link to a folder":
+            write(f"s/{elsewhere}/part.csv", contents)
+            os.symlink(elsewhere, path)
+        case "pipe":
+            os.mkfifo(path)
+        case "broken link":
+            os.symlink("missing", path)
+        case "looping link":
+            os.symlink(name, path)
+        case "link that leads out":
+            write(elsewhere, contents)
+            os.symlink(f"../{elsewhere}", path)
+
+
+class DrawnFolders(unittest.TestCase):
+    """Each entry has an entity of its own, so the training file shows which entries were read."""
+
+    def check_folder(self, rng):
+        shown_names = {b"first.csv": "first.csv"}
+        for _ in range(rng.randrange(40)):
+            parts, suffix = rng.choices(list(NAME_PARTS), k=rng.randint(1, 3)), rng.choice(SUFFIXES)
+            name = b"".join(parts) + suffix.encode()
+            if name not in (b".", b".."):
+                shown_names[name] = "".join(NAME_PARTS[part] for part in parts) + suffix
+
+        names = sorted(shown_names)
+        start_with({"l.csv": "entity,time\n" + "".join(f"{name.hex()},2026-03-10T00:00:00Z\n" for name in names)})
+        os.mkdir("s")
+        for name in names:
+            contents = SNAPSHOT.replace("ann", name.hex())
+            if name == b"first.csv":
+                write("s/first.csv", contents)
+            else:
+                make_entry(rng, os.fsdecode(name), contents)
+
+        exit_code, report, errors = bridge()
+        self.assertEqual((exit_code, errors), (0, ""))
+
+        missing, warnings = [], []
+        for line, (name, row) in enumerate(zip(names, saved_rows(), strict=True), start=2):
+            if ",missing," in row:
+                missing.append(f"line {line}: no feature for {name.hex()} at or before 2026-03-10T00:00:00Z\n")
+                if not name.startswith(b"."):
+                    warnings.append(unread(shown_names[name]))
+
+        total = "1 label" if len(names) == 1 else f"{len(names)} labels"
+        counts = f"{total}: {len(names) - len(missing)} found, {len(missing)} missing\n"
+        self.assertEqual(report, "".join([*missing, *warnings, counts]))
+
+    def test_the_report_accounts_for_every_entry(self):
+        for seed in range(100):
+            with self.subTest(seed):
+                self.check_folder(random.Random(seed))
 
 
 unittest.main()

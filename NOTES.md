@@ -12,9 +12,6 @@
   its last cell passes for a whole one: a feature of 120.50 can become 12, and a label's offset of
   +05:30 can become +05, which lets it see half an hour ahead. Requiring the break would catch that,
   but would refuse some good files, and still miss a cut between rows.
-- **Should data that's ignored in the snapshot folder stop the run?** It doesn't. If the newest
-  snapshot is a .csv.gz or a subfolder of parts, labels get older features with no warning. Refusing
-  those would also refuse a folder that keeps its archives there.
 - **Is the server trusted to serve every row, with its true stamp?** Yes. If it leaves one out, a
   label gets a stale feature, and if it backdates one, a later value leaks. To notice, the bridge
   would have to read the snapshots itself.
@@ -31,6 +28,9 @@
 5. A run never leaves half a training file, and never overwrites its own inputs.
 6. The Python module can read the snapshot folder, and none of the team's other files, as long as
    they're outside the system's folders.
+7. When a run succeeds, everything directly in the snapshot folder was read, is hidden, or is named
+   in the report.
+8. The report has every missing label, in order, and ends with the right counts.
 
 ## Other rules
 - Entities match exactly, with no trimming or change of case, and are ordered by their UTF-8 bytes.
@@ -42,8 +42,13 @@
 - A label or a snapshot row with an empty entity, a bad time or the wrong number of cells stops the
   run, and its first line is named. Blank lines are skipped.
 - In the snapshot folder, hidden files, subfolders and names that don't end in .csv (in any case)
-  are ignored. A folder with no snapshots is refused. So is a .csv name that's a pipe, a device, a
+  aren't read. A folder with no snapshots is refused. So is a .csv name that's a pipe, a device, a
   broken link or a link that leads out of the folder.
+- An entry counts as read only if it was read as a snapshot, under its own name. So a link's target
+  can get a warning, and so can a labels file that's kept in the folder.
+- The folder is listed for the warnings just before the save, so a snapshot that arrived too late to
+  be read is named too.
+- In a warning's name, each sequence of bytes that isn't UTF-8 is shown as one U+FFFD.
 - Features are written in the column order of the snapshot whose name sorts first.
 - A run is refused if the training file would have two columns with the same name.
 - `--out` can't be the labels file or inside the snapshot folder, even by way of a link. Nor can it

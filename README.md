@@ -32,6 +32,14 @@ and saves every label, in its original order:
   crashed, 2 for a wrong option or if Python can't be started, and 3 if the server's response was
   rejected.
 
+Just before its counts, the report has a warning for each entry directly in the snapshot folder that
+wasn't read, unless its name begins with a dot:
+
+    warning: 2026-03-08.csv.gz is in the snapshot folder, but wasn't read
+
+Warnings are in the order of their names' bytes, and a control character in a name is shown as
+U+FFFD. They change neither the training file nor the exit code.
+
 Everything is held in memory. Two million labels and two million snapshot rows took 22 seconds, and
 the larger of the two processes used 1.5 GB.
 
@@ -48,7 +56,10 @@ the server answers. They're stated at the top of src/main.stet, in the terms of 
 - The header has the labels' columns, `feature_status`, `feature_time` and the server's feature
   names, with no name twice, and every row has its cells in that order.
 - No row's `feature_time` is after its `time`.
-- The report has one line for each missing label, in order, and then the right counts.
+- The report has one line for each missing label, in order, then one for each warning, and then the
+  right counts.
+- Once the training file's text is ready, the bridge lists the snapshot folder. Each entry is hidden,
+  is one that the server says it read, or has a warning. No other has one, and they're in order.
 - No request follows a rejected response, and nothing is saved after one.
 - The bridge changes no file except by saving `--out`. Once the text is ready, and before it saves,
   it checks that this isn't the labels file, inside the snapshot folder, or the file or pipe that
@@ -67,14 +78,15 @@ meaning of CSV and of RFC 3339 from Stet's library. They don't say that a run su
   such as all of /usr, and it can't write files or use the network.
 
 ## What's only tested
-- The Python module, including which files in the folder it reads. If it left a row out, gave one a
-  false stamp or put values under the wrong name, the bridge couldn't tell.
+- The Python module, including which files in the folder it reads, and that those are the ones it
+  names. If it left a row out, gave one a false stamp or put values under the wrong name, the bridge
+  couldn't tell.
 - That Python and Stet read a time as the same instant, on over 14,000 spellings, and that both
   refuse one that they'd have to guess at or round.
 - That good input is accepted. The built program is compared with a plain model on 55,000 labels,
   with snapshots in every order of their columns.
 - That a run stays quick with 200,000 features, label columns, entities or rows for one entity, or
-  with 20,000 snapshots.
+  with 20,000 snapshots or files that aren't read.
 - What a report line says, including its line number, that times are written in UTC, the error
   messages, and which exit code a failure gets, including a crash in any call to the server.
 - That the server is given the `--snapshots` folder, and that its sandbox refuses writes, the team's

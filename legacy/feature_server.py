@@ -80,8 +80,9 @@ class FeatureServer:
 
     def __init__(self, folder):
         self.feature_names = None
+        self.snapshots = snapshot_names(folder)
         tables = {}
-        for name in snapshot_names(folder):
+        for name in self.snapshots:
             self._load_file(os.path.join(folder, name), tables)
 
         # For each entity, its (time, values) pairs from oldest to newest.

@@ -11,7 +11,7 @@ pub fn row(entity: Str, time: Instant) -> Row {
 pub data CannedServer { rows: List<Row> }
 
 pub CannedServer is Features {
-  forward load, feature_names
+  forward load, feature_names, snapshots
 
   fn rows_as_of(self, _server: Server, _requests: features.Requests) -> Features.rows_as_of {
     :ok(@rows)

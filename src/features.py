@@ -1,6 +1,8 @@
 """Answers the port in features.stet, by calling the older module."""
+import os
+
 from feature_server import FeatureServer, SnapshotError
-from stet import BadSnapshots, Row
+from stet import BadSnapshots, Row, Snapshot
 
 
 class Server:
@@ -17,6 +19,9 @@ class Server:
 
     def feature_names(self):
         return self._server.feature_names
+
+    def snapshots(self):
+        return [Snapshot(os.fsencode(name)) for name in self._server.snapshots]
 
     def rows_as_of(self, requests):
         return [Row(entity, time, list(values)) for entity, time, values in self._server.rows_as_of(requests)]

@@ -9,6 +9,9 @@ pub data Row { entity: Text, time: Instant, values: List<Text> }
 // For each entity, the last time that its rows may be stamped with.
 pub type Requests = Map<Text, Instant>
 
+// A file that the server took rows from. This is its name in the folder, which might not be UTF-8.
+pub data Snapshot { name: List<u8> }
+
 pub data BadSnapshots { message: Text }
 
 // The feature tables, which stay loaded in Python until this is dropped.
@@ -18,6 +21,7 @@ pub foreign type Server
 pub port Features {
   Server.load(snapshots: grants.Readable) within forever -> ok(Server) | failed(BadSnapshots)
   Server.feature_names(self) readonly -> List<Text>
+  Server.snapshots(self) readonly -> List<Snapshot>
 
   // Returns each requested entity's rows, up to and including its requested time.
   Server.rows_as_of(self, requests: Requests) readonly within forever -> List<Row>

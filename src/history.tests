@@ -32,7 +32,7 @@ test "an answer that can't be read isn't taken to mean no rows" {
 data CannedForBob { rows: List<Row> }
 
 CannedForBob is Features {
-  forward load, feature_names
+  forward load, feature_names, snapshots
 
   fn rows_as_of(self, _server: Server, requests: Requests) -> Features.rows_as_of {
     :ok(if requests.has("bob") { @rows } else { requests.keys().map(entity => row(entity, 0)) })

@@ -8,12 +8,13 @@ import io
 import runtime
 import system
 import tasks
-import ./features { Features, Row, Server }
+import ./features { Features, Row, Server, Snapshot }
 import ./history
 import ./join
 import ./labels { LabelFile }
 import ./promises
 import ./training { Layout }
+import ./warnings
 
 // Builds a training file, in which each label has the latest features at or before its time.
 data Options {
@@ -48,11 +49,13 @@ claim before io.save(_, text, _) {
 // No row of it has a feature from after its label.
 claim before io.save(_, text, _) { promises.has_no_leak(text) }
 
-// The report is about those same labels, and is printed once the file is saved.
+// The report is about those same labels and the snapshot folder, and is printed once the file is
+// saved.
 claim before io.write_stdout(text) {
   io.save returned _ and any cli.read<Options>(_, _, _, _, _) returned options {
     any io.read_text(from, _) returned labels_text {
-      from == options.labels.path() and promises.is_report(text, labels_text)
+      from == options.labels.path()
+        and promises.is_report(text, labels_text, options.snapshots.path())
     }
   }
 }
@@ -121,12 +124,14 @@ fn start_server(snapshots: grants.Readable) -> Server {
   }
 }
 
-// What the server supplies: the names of its features, which complete the layout, and its rows.
-data Fetched { layout: Layout, rows: List<Row> }
+// What the server supplies: the names of its features, which complete the layout, its rows, and the
+// files that it took them from.
+data Fetched { layout: Layout, rows: List<Row>, snapshots: List<Snapshot> }
 
 spec fn is_fetched_for(fetched: Fetched, file: LabelFile) -> Bool {
   Layout.new returned fetched.layout
     and promises.is_layout_of(fetched.layout, file)
+    and Features.snapshots returned fetched.snapshots
     and history.fetch returned fetched.rows
     and features.ordered(fetched.rows)
     and history.are_all_served(fetched.rows)
@@ -147,7 +152,7 @@ fn ask_server(snapshots: grants.Readable, file: LabelFile) -> Fetched {
     fail Failure.rejected("it can't be read as rows")
   }
 
-  Fetched { layout, rows }
+  Fetched { layout, rows, snapshots: server.snapshots() }
 }
 
 // A call panics if Python crashes, or if its response breaks one of the port's guarded claims.
@@ -169,7 +174,7 @@ fn fetch_rows(snapshots: grants.Readable, file: LabelFile) -> Fetched {
 fn run(options: Options) {
   check_output(options)
   file = read_labels(options)
-  Fetched { layout, rows } = fetch_rows(grants.readable(options.snapshots.path()), file)
+  Fetched { layout, rows, snapshots } = fetch_rows(grants.readable(options.snapshots.path()), file)
   examples = join.point_in_time(file.labels, rows)
   prove promises.are_examples_of(examples, file)
   text = layout.to_csv(examples) catch _ {
@@ -178,10 +183,13 @@ fn run(options: Options) {
 
   proof promises.examples_never_leak(text, layout, file.columns, examples)
 
+  // The folder is listed this late so that an export which arrived during the run is named too.
+  noticed = warnings.for_folder(io.list_names(options.snapshots.path()), snapshots)
+
   // A link may have changed since the first check, which only saves the user a long wait.
   check_output(options)
   io.save(options.out.path(), text)
-  io.write_stdout(training.report(examples))
+  io.write_stdout(training.report(examples, noticed))
 }
 
 fn report_error(exit_code: u8, message: Str) -> u8 {

@@ -51,6 +51,33 @@ test "with no labels, the training file is just its header" with scenarios {
   })
 }
 
+// Stands in front of the Python server, and adds a file to the folder while it's being asked.
+data ExportArrives { path: Text }
+
+ExportArrives is Features {
+  forward load, feature_names, snapshots
+
+  fn rows_as_of(self, server: Server, requests: features.Requests) -> Features.rows_as_of {
+    scenarios.main_host().edit_disk((edit disk) => { disk.files[@path] = [] })
+    server.rows_as_of(requests)
+  }
+}
+
+test "a snapshot that arrives after the server has loaded is named" with scenarios {
+  with Features = ExportArrives { path: "testdata/snapshots/2026-03-09.csv" } {
+    with_tool(() => {
+      expect run_command(command) == CommandResult {
+        stdout: """
+          line 4: no feature for cy at or before 2026-03-05T12:00:00Z
+          warning: 2026-03-09.csv is in the snapshot folder, but wasn't read
+          4 labels: 3 found, 1 missing
+
+          """,
+      }
+    })
+  }
+}
+
 test "a wrong command line isn't reported as success" with scenarios {
   with_tool(() => {
     expect_refusal(

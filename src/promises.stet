@@ -2,12 +2,14 @@
 // on the calls that write them. They follow each label from the text that was read to what's
 // written.
 import csv
+import io
 import time
 import ./features { Features, Row }
 import ./history
 import ./join { Example }
 import ./labels { Label, LabelFile }
 import ./training { Layout }
+import ./warnings { Warning }
 
 // True if the server was asked about the label, and `feature` is the latest qualifying row in all
 // of its responses, or is none because they have no such row.
@@ -45,11 +47,26 @@ pub spec fn is_training_file(text: [u8], labels_text: [u8]) -> Bool {
   }
 }
 
-// The same, for the report of the labels that have no feature.
-pub spec fn is_report(text: [u8], labels_text: [u8]) -> Bool {
+// True if these are the warnings for the snapshots that the server says it read, and for what was
+// in the folder once the training file's text was ready.
+pub spec fn are_warnings_for(noticed: [Warning], folder: Path) -> Bool {
+  any Features.snapshots(_) returned snapshots {
+    Layout.to_csv returned _
+      and after Layout.to_csv(_, _) returned _ {
+        any io.list_names(listed) returned entries {
+          listed == folder and warnings.are_for_folder(noticed, entries, snapshots)
+        }
+      }
+  }
+}
+
+// True if `text` is the right report for this text of a labels file, and this snapshot folder.
+pub spec fn is_report(text: [u8], labels_text: [u8], folder: Path) -> Bool {
   any labels.parse(_) returned file {
     labels.is_read_from(file, labels_text) and any join.point_in_time(_, _) returned examples {
-      are_examples_of(examples, file) and training.is_report_of(text, examples)
+      are_examples_of(examples, file) and any warnings.for_folder(_, _) returned noticed {
+        are_warnings_for(noticed, folder) and training.is_report_of(text, examples, noticed)
+      }
     }
   }
 }

@@ -1,9 +1,10 @@
-// Lays out the training file, and the report of labels that have no feature.
+// Lays out the training file, and the report of labels that have no feature and of warnings.
 import csv
 import printf
 import ./instants
 import ./join { Example }
 import ./labels { Label, are_same }
+import ./warnings { Warning }
 
 pub data ColumnClash { name: Text }
 
@@ -118,14 +119,16 @@ pub fn Layout.to_csv(self, examples: [Example]) -> Text {
   writer.take_text()
 }
 
-// True if the text has a line for each label with no feature, in order, and then the counts.
-pub spec fn is_report_of(text: [u8], examples: [Example]) -> Bool {
+// True if the text has a line for each label with no feature, in order, then one for each
+// warning, and then the counts.
+pub spec fn is_report_of(text: [u8], examples: [Example], noticed: [Warning]) -> Bool {
   opaque
   missing = examples.filter(example => example.feature is none)
   total = decimal_with_commas(examples.size)
     + if examples.size == 1 { " label: " } else { " labels: " }
   text
     == missing.flat_map(example => missing_line(example.label).bytes)
+      + noticed.flat_map(warning => warning.line().bytes)
       + total
       + decimal_with_commas(examples.size - missing.size)
       + " found, "
@@ -141,8 +144,8 @@ fn missing_line(label: Label) -> Text {
   "line {label.line}: no feature for {entity} at or before {instants.format_utc(label.time)}\n"
 }
 
-pub fn report(examples: [Example]) -> Text {
-  claim is_report_of(result, examples)
+pub fn report(examples: [Example], noticed: [Warning]) -> Text {
+  claim is_report_of(result, examples, noticed)
 
   var text = "", missing = 0
   for at, example in examples {
@@ -154,6 +157,13 @@ pub fn report(examples: [Example]) -> Text {
     if example.feature is not none { continue }
     text.add(missing_line(example.label))
     missing += 1
+  }
+
+  spec missing_lines = text
+  for at, warning in noticed {
+    invariant text.bytes == missing_lines.bytes + noticed[..at].flat_map(done => done.line().bytes)
+
+    text.add(warning.line())
   }
 
   total = examples.size.with_noun("label", "labels")

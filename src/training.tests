@@ -16,14 +16,14 @@ test "every label is written, and one with no feature is marked" {
 }
 
 test "the report has one line for each label with no feature" {
-  expect report(sample()) == """
+  expect report(sample(), []) == """
     line 2: no feature for bob at or before 1970-01-01T00:00:00.000000001Z
     line 2: no feature for c\u{fffd}y at or before 1970-01-01T00:00:00Z
     3 labels: 1 found, 2 missing
 
     """
 
-  expect report([]) == "0 labels: 0 found, 0 missing\n"
+  expect report([], []) == "0 labels: 0 found, 0 missing\n"
 }
 
 test "a column name can't be used twice" {

@@ -66,6 +66,7 @@ for crash in ["os._exit(0)", "os.abort()", "bytearray(2**60)"]:
     for patch in [
         f"FeatureServer._load_file = lambda *_: {crash}",
         f"FeatureServer.__init__ = lambda *_: None\nFeatureServer.feature_names = property(lambda _: {crash})",
+        f"import stet\nstet.Snapshot.__init__ = lambda *_: {crash}",
         f"FeatureServer.rows_as_of = lambda *_: {crash}",
     ]:
         expect_patched(patch, 1, "bridge: fetching the features stopped")

@@ -24,15 +24,18 @@ def write_csv(path, rows):
 
 
 class Shapes(unittest.TestCase):
-    def assert_joined(self, snapshots, labels, expected):
+    def assert_joined(self, snapshots, labels, expected, other_files=()):
         os.chdir(tempfile.mkdtemp(dir=HOME))
         os.mkdir("snapshots")
         for number, rows in enumerate(snapshots):
             write_csv(f"snapshots/{number}.csv", rows)
+        for name in other_files:
+            write_csv(f"snapshots/{name}", [])
         write_csv("labels.csv", labels)
 
         command = [PROGRAM, "--snapshots", "snapshots", "--labels", "labels.csv", "--out", "training.csv"]
-        subprocess.run(command, check=True, stdout=subprocess.DEVNULL, timeout=TIME_LIMIT)
+        report = subprocess.run(command, check=True, stdout=subprocess.PIPE, timeout=TIME_LIMIT).stdout
+        self.assertEqual(report.count(b"warning: "), len(other_files))
         rows = [line.split(",") for line in pathlib.Path("training.csv").read_text().splitlines()]
         self.assertTrue(rows[1:] == expected, "the rows are wrong")  # A diff would be too slow.
 
@@ -61,6 +64,10 @@ class Shapes(unittest.TestCase):
     def test_many_snapshots(self):
         rows = [["ann", nth_time(number), str(number)] for number in range(SIZE // 10)]  # Files cost more.
         self.assert_each_row_is_found([[HEADER, row] for row in rows], rows)
+
+    def test_many_files_that_are_not_read(self):
+        archives = [f"{number}.csv.gz" for number in range(SIZE // 10)]
+        self.assert_joined([[HEADER]] * len(archives), [["entity", "time"]], [], archives)
 
     def test_many_missing_labels(self):
         labels = [["bob", TIME]] * SIZE

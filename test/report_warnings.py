@@ -18,6 +18,10 @@ def unread(name):
     return f"warning: {name} is in the snapshot folder, but wasn't read\n"
 
 
+def cut_short(name):
+    return f"warning: {name} has no final line break, so it may be cut short\n"
+
+
 def start_with(files):
     """Moves to a new folder that holds just these files."""
     os.chdir(tempfile.mkdtemp(dir=HOME))
@@ -30,9 +34,9 @@ def write(path, text):
     pathlib.Path(path).write_bytes(text.encode())
 
 
-def bridge():
-    command = [PROGRAM, "--snapshots", "s", "--labels", "l.csv", "--out", "o.csv"]
-    result = subprocess.run(command, capture_output=True, timeout=60)
+def bridge(labels="l.csv", stdin=""):
+    command = [PROGRAM, "--snapshots", "s", "--labels", labels, "--out", "o.csv"]
+    result = subprocess.run(command, input=stdin.encode(), capture_output=True, timeout=60)
     return result.returncode, result.stdout.decode(), result.stderr.decode()
 
 
@@ -64,6 +68,46 @@ class Examples(unittest.TestCase):
     def test_a_control_character_in_a_name_is_replaced(self):
         start_with({"s/a.csv": SNAPSHOT, "s/new\texport.parquet": "PAR1", "l.csv": LABELS})
         self.assertEqual(bridge(), (0, unread("new\ufffdexport.parquet") + FOUND, ""))
+
+    def test_a_snapshot_that_is_cut_in_its_last_cell_is_named(self):
+        cut = f"{HEADER}ann,2026-03-08T00:00:00Z,12"
+        start_with({"s/2026-03-01.csv": SNAPSHOT, "s/2026-03-08.csv": cut, "l.csv": LABELS})
+        self.assertEqual(bridge(), (0, cut_short("2026-03-08.csv") + FOUND, ""))
+        self.assertEqual(saved_rows(), ["ann,2026-03-10T00:00:00Z,found,2026-03-08T00:00:00Z,12"])
+
+    def test_labels_that_are_cut_in_an_offset_are_named(self):
+        cut = "entity,time\nann,2026-03-08T12:00:00+05"
+        start_with({"s/a.csv": f"{HEADER}ann,2026-03-08T06:45:00Z,9\n", "l.csv": cut})
+        self.assertEqual(bridge(), (0, cut_short("the labels file") + FOUND, ""))
+        self.assertEqual(saved_rows(), ["ann,2026-03-08T12:00:00+05,found,2026-03-08T06:45:00Z,9"])
+
+    def test_labels_from_a_pipe_are_judged_by_what_came_through_it(self):
+        start_with({"s/a.csv": SNAPSHOT})
+        self.assertEqual(bridge("/dev/stdin", LABELS.rstrip()), (0, cut_short("the labels file") + FOUND, ""))
+        self.assertEqual(bridge("/dev/stdin", LABELS), (0, FOUND, ""))
+
+    def test_warnings_come_in_order_between_the_missing_labels_and_the_counts(self):
+        start_with({
+            "s/README": "about",
+            "s/a.csv": SNAPSHOT.rstrip(),
+            "s/a.csv.bak": SNAPSHOT,
+            "s/b.csv": SNAPSHOT,
+            "s/c.csv": HEADER.rstrip(),
+            "s/d/e.csv": SNAPSHOT,
+            "l.csv": "entity,time\ncy,2026-03-05T12:00:00Z\nann,2026-03-10T00:00:00Z\nann,2026-02-28T00:00:00Z",
+        })
+        report = [
+            "line 2: no feature for cy at or before 2026-03-05T12:00:00Z\n",
+            "line 4: no feature for ann at or before 2026-02-28T00:00:00Z\n",
+            cut_short("the labels file"),
+            unread("README"),
+            cut_short("a.csv"),
+            unread("a.csv.bak"),
+            cut_short("c.csv"),
+            unread("d"),
+            "3 labels: 1 found, 2 missing\n",
+        ]
+        self.assertEqual(bridge(), (0, "".join(report), ""))
 
     def test_a_refused_run_has_no_report(self):
         start_with({"s/a.csv": f"{SNAPSHOT}ann,2026-03-08T00:0", "s/notes.txt": "about", "l.csv": LABELS})

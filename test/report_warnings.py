@@ -124,6 +124,7 @@ NAME_PARTS = {
     b"\xe2\x82": "\ufffd",
 }
 SUFFIXES = ["", ".csv", ".csv", ".CSV", ".csv.gz", ".parquet"]
+ENDINGS = ["\n", "\r\n", "\n\n", "", "\r", "\n\r"]
 
 
 def make_entry(rng, name, contents):
@@ -167,10 +168,13 @@ class DrawnFolders(unittest.TestCase):
                 shown_names[name] = "".join(NAME_PARTS[part] for part in parts) + suffix
 
         names = sorted(shown_names)
-        start_with({"l.csv": "entity,time\n" + "".join(f"{name.hex()},2026-03-10T00:00:00Z\n" for name in names)})
+        labels = "entity,time" + "".join(f"\n{name.hex()},2026-03-10T00:00:00Z" for name in names)
+        labels += rng.choice(["\n", "\r\n", "\n\n", ""])
+        endings = {name: rng.choice(ENDINGS) for name in names}
+        start_with({"l.csv": labels})
         os.mkdir("s")
         for name in names:
-            contents = SNAPSHOT.replace("ann", name.hex())
+            contents = SNAPSHOT.replace("ann", name.hex()).rstrip() + endings[name]
             if name == b"first.csv":
                 write("s/first.csv", contents)
             else:
@@ -179,12 +183,14 @@ class DrawnFolders(unittest.TestCase):
         exit_code, report, errors = bridge()
         self.assertEqual((exit_code, errors), (0, ""))
 
-        missing, warnings = [], []
+        missing, warnings = [], [] if labels.endswith("\n") else [cut_short("the labels file")]
         for line, (name, row) in enumerate(zip(names, saved_rows(), strict=True), start=2):
             if ",missing," in row:
                 missing.append(f"line {line}: no feature for {name.hex()} at or before 2026-03-10T00:00:00Z\n")
                 if not name.startswith(b"."):
                     warnings.append(unread(shown_names[name]))
+            elif not endings[name].endswith("\n"):
+                warnings.append(cut_short(shown_names[name]))
 
         total = "1 label" if len(names) == 1 else f"{len(names)} labels"
         counts = f"{total}: {len(names) - len(missing)} found, {len(missing)} missing\n"
@@ -194,6 +200,36 @@ class DrawnFolders(unittest.TestCase):
         for seed in range(100):
             with self.subTest(seed):
                 self.check_folder(random.Random(seed))
+
+
+class EveryCut(unittest.TestCase):
+    """Wherever a file is cut, the run is refused or warns of it, unless the cut is between two rows."""
+
+    FILES = {
+        "s/a.csv": '\ufeffentity,time,spend\r\nann,2026-03-01T00:00:00Z,120.50\r\n\nbob,2026-03-01T00:00:00Z,"1\n""é"""\n',
+        "l.csv": '\ufeffentity,time\r\nann,2026-03-08T12:00:00+05:30\r\n\n"b\né","2026-03-08T12:00:00Z"\n',
+    }
+
+    def check_cuts(self, path, name):
+        start_with(self.FILES)
+        whole = pathlib.Path(path).read_bytes()
+        for size in range(len(whole) + 1):
+            kept = whole[:size]
+            is_between_rows = kept.endswith(b"\n") and kept.count(b'"') % 2 == 0
+            pathlib.Path(path).write_bytes(kept)
+            exit_code, report, _ = bridge()
+            with self.subTest(kept):
+                if exit_code == 0:
+                    warnings = [line for line in report.splitlines(keepends=True) if line.startswith("warning")]
+                    self.assertEqual(warnings, [] if is_between_rows else [cut_short(name)])
+                else:
+                    self.assertEqual((exit_code, report, is_between_rows), (1, "", False))
+
+    def test_a_snapshot(self):
+        self.check_cuts("s/a.csv", "a.csv")
+
+    def test_the_labels(self):
+        self.check_cuts("l.csv", "the labels file")
 
 
 unittest.main()

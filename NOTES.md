@@ -8,10 +8,6 @@
 - **Is there one feature table or several?** One. Every snapshot has the same columns, and a label
   gets one whole row. An empty cell in that row isn't filled in from an older row.
 - **Are missing features a failure?** No. They're marked and reported, and the exit code is 0.
-- **Must a file end in a line break?** Not here, as in CSV's standard. So a file that's cut short in
-  its last cell passes for a whole one: a feature of 120.50 can become 12, and a label's offset of
-  +05:30 can become +05, which lets it see half an hour ahead. Requiring the break would catch that,
-  but would refuse some good files, and still miss a cut between rows.
 - **Is the server trusted to serve every row, with its true stamp?** Yes. If it leaves one out, a
   label gets a stale feature, and if it backdates one, a later value leaks. To notice, the bridge
   would have to read the snapshots itself.
@@ -30,7 +26,8 @@
    they're outside the system's folders.
 7. When a run succeeds, everything directly in the snapshot folder was read, is hidden, or is named
    in the report.
-8. The report has every missing label, in order, and ends with the right counts.
+8. No input that ends without a line break is used without the report saying so.
+9. The report has every missing label, in order, and ends with the right counts.
 
 ## Other rules
 - Entities match exactly, with no trimming or change of case, and are ordered by their UTF-8 bytes.

@@ -32,13 +32,19 @@ and saves every label, in its original order:
   crashed, 2 for a wrong option or if Python can't be started, and 3 if the server's response was
   rejected.
 
-Just before its counts, the report has a warning for each entry directly in the snapshot folder that
-wasn't read, unless its name begins with a dot:
+Just before its counts, the report warns of input that may have left the training file wrong:
 
+    warning: the labels file has no final line break, so it may be cut short
+    warning: 2026-03-01.csv has no final line break, so it may be cut short
     warning: 2026-03-08.csv.gz is in the snapshot folder, but wasn't read
 
-Warnings are in the order of their names' bytes, and a control character in a name is shown as
-U+FFFD. They change neither the training file nor the exit code.
+- The labels file and each snapshot get a line if the last byte that was read from them isn't a line
+  feed. A cut exactly between two rows can't be seen, so it gets no warning.
+- Each entry directly in the snapshot folder that wasn't read gets a line, unless its name begins
+  with a dot.
+- The labels file comes first, and then the folder's entries, in the order of their names' bytes. A
+  control character in a name is shown as U+FFFD.
+- A warning changes neither the training file nor the exit code.
 
 Everything is held in memory. Two million labels and two million snapshot rows took 22 seconds, and
 the larger of the two processes used 1.5 GB.
@@ -59,7 +65,9 @@ the server answers. They're stated at the top of src/main.stet, in the terms of 
 - The report has one line for each missing label, in order, then one for each warning, and then the
   right counts.
 - Once the training file's text is ready, the bridge lists the snapshot folder. Each entry is hidden,
-  is one that the server says it read, or has a warning. No other has one, and they're in order.
+  is one that the server says it read, or has a warning that it wasn't read.
+- The labels file has a warning if the text that was read doesn't end in a line feed, and so does
+  each snapshot of which the server says that. Nothing else gets a warning, and they're in order.
 - No request follows a rejected response, and nothing is saved after one.
 - The bridge changes no file except by saving `--out`. Once the text is ready, and before it saves,
   it checks that this isn't the labels file, inside the snapshot folder, or the file or pipe that
@@ -78,17 +86,18 @@ meaning of CSV and of RFC 3339 from Stet's library. They don't say that a run su
   such as all of /usr, and it can't write files or use the network.
 
 ## What's only tested
-- The Python module, including which files in the folder it reads, and that those are the ones it
-  names. If it left a row out, gave one a false stamp or put values under the wrong name, the bridge
-  couldn't tell.
+- The Python module, including which files in the folder it reads, and what it says of their names
+  and last bytes. If it left a row out, gave one a false stamp or put values under the wrong name,
+  the bridge couldn't tell.
 - That Python and Stet read a time as the same instant, on over 14,000 spellings, and that both
   refuse one that they'd have to guess at or round.
 - That good input is accepted. The built program is compared with a plain model on 55,000 labels,
   with snapshots in every order of their columns.
 - That a run stays quick with 200,000 features, label columns, entities or rows for one entity, or
   with 20,000 snapshots or files that aren't read.
-- What a report line says, including its line number, that times are written in UTC, the error
-  messages, and which exit code a failure gets, including a crash in any call to the server.
+- What a report line says, including its line number or its file's name, that no warning is repeated,
+  that times are written in UTC, the error messages, and which exit code a failure gets, including a
+  crash in any call to the server.
 - That the server is given the `--snapshots` folder, and that its sandbox refuses writes, the team's
   other files, links that lead to them, and TCP, UDP and Unix sockets.
 - That a kill, a power loss or a failing disk leaves the old training file or the whole new one, and

@@ -80,10 +80,11 @@ class FeatureServer:
 
     def __init__(self, folder):
         self.feature_names = None
-        self.snapshots = snapshot_names(folder)
+        self.snapshots = []  # The name of each file that was read, and whether it ended in a line feed.
         tables = {}
-        for name in self.snapshots:
-            self._load_file(os.path.join(folder, name), tables)
+        for name in snapshot_names(folder):
+            ends_in_line_feed = self._load_file(os.path.join(folder, name), tables)
+            self.snapshots.append((name, ends_in_line_feed))
 
         # For each entity, its (time, values) pairs from oldest to newest.
         self._histories = {entity: sorted(table.items()) for entity, table in tables.items()}
@@ -100,7 +101,14 @@ class FeatureServer:
                 yield entity, time, values
 
     def _load_file(self, path, tables):
+        """Returns whether what it read ended in a line feed. The file may have changed since."""
         line = 1  # Where the current row starts. The reader only knows where it ends.
+        last_text = ""
+
+        def lines_of(file):
+            nonlocal last_text
+            for last_text in file:
+                yield last_text
 
         def rows_of(reader):
             nonlocal line
@@ -111,13 +119,14 @@ class FeatureServer:
 
         try:
             with open(path, encoding="utf-8-sig", newline="") as file:
-                self._load_rows(rows_of(csv.reader(file, strict=True)), tables)
+                self._load_rows(rows_of(csv.reader(lines_of(file), strict=True)), tables)
         except OSError as error:
             raise SnapshotError(f"{path}: {error.strerror}") from error
         except UnicodeDecodeError as error:
             raise SnapshotError(f"{path}: it isn't UTF-8") from error
         except (csv.Error, SnapshotError) as error:
             raise SnapshotError(f"{path}: line {line}: {error}") from error
+        return last_text.endswith("\n")
 
     def _load_rows(self, rows, tables):
         header = next(rows, [])

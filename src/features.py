@@ -21,7 +21,7 @@ class Server:
         return self._server.feature_names
 
     def snapshots(self):
-        return [Snapshot(os.fsencode(name)) for name in self._server.snapshots]
+        return [Snapshot(os.fsencode(name), ends_in_line_feed) for name, ends_in_line_feed in self._server.snapshots]
 
     def rows_as_of(self, requests):
         return [Row(entity, time, list(values)) for entity, time, values in self._server.rows_as_of(requests)]

@@ -9,8 +9,8 @@ pub data Row { entity: Text, time: Instant, values: List<Text> }
 // For each entity, the last time that its rows may be stamped with.
 pub type Requests = Map<Text, Instant>
 
-// A file that the server took rows from. This is its name in the folder, which might not be UTF-8.
-pub data Snapshot { name: List<u8> }
+// A file that the server took rows from. Its name in the folder might not be UTF-8.
+pub data Snapshot { name: List<u8>, ends_in_line_feed: Bool }
 
 pub data BadSnapshots { message: Text }
 

@@ -5,7 +5,7 @@ import ./instants { Instant }
 // `cells` is the label's whole row as it was written, including its entity and time.
 pub data Label { line: Int, entity: Text, time: Instant, cells: List<Text> }
 
-pub data LabelFile { columns: List<Text>, labels: List<Label> }
+pub data LabelFile { columns: List<Text>, labels: List<Label>, ends_in_line_feed: Bool }
 
 pub type BadLabels =
   | csv(csv.ParseError)
@@ -38,11 +38,13 @@ pub spec fn are_same(cells: [Text], written: [List<u8>]) -> Bool {
   cells.size == written.size and every at in 0..cells.size { cells[at].bytes == written[at] }
 }
 
-// True if the text's first row is the file's columns, and each row after that is its next label.
+// True if the text's first row is the file's columns, each row after that is its next label, and
+// the file says how the text ends.
 pub spec fn is_read_from(file: LabelFile, text: [u8]) -> Bool {
   opaque
   rows = csv.table_of(csv.without_bom(text, true), ',')
   rows.size == 1 + file.labels.size
+    and file.ends_in_line_feed == (text.last() == '\n')
     and are_same(file.columns, rows[0])
     and file.columns.has("entity")
     and file.columns.has("time")
@@ -83,5 +85,5 @@ fn read_rows(text: Str) -> LabelFile {
     labels.push(Label { line, entity, time, cells: reader.row })
   }
 
-  LabelFile { columns: reader.names, labels }
+  LabelFile { columns: reader.names, labels, ends_in_line_feed: text.ends_with("\n") }
 }

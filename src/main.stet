@@ -184,7 +184,7 @@ fn run(options: Options) {
   proof promises.examples_never_leak(text, layout, file.columns, examples)
 
   // The folder is listed this late so that an export which arrived during the run is named too.
-  noticed = warnings.for_folder(io.list_names(options.snapshots.path()), snapshots)
+  noticed = warnings.for_inputs(file, io.list_names(options.snapshots.path()), snapshots)
 
   // A link may have changed since the first check, which only saves the user a long wait.
   check_output(options)

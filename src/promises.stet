@@ -47,14 +47,14 @@ pub spec fn is_training_file(text: [u8], labels_text: [u8]) -> Bool {
   }
 }
 
-// True if these are the warnings for the snapshots that the server says it read, and for what was
-// in the folder once the training file's text was ready.
-pub spec fn are_warnings_for(noticed: [Warning], folder: Path) -> Bool {
+// True if these are the warnings for the labels, for the snapshots that the server says it read,
+// and for what was in the folder once the training file's text was ready.
+pub spec fn are_warnings_for(noticed: [Warning], file: LabelFile, folder: Path) -> Bool {
   any Features.snapshots(_) returned snapshots {
     Layout.to_csv returned _
       and after Layout.to_csv(_, _) returned _ {
         any io.list_names(listed) returned entries {
-          listed == folder and warnings.are_for_folder(noticed, entries, snapshots)
+          listed == folder and warnings.are_for_inputs(noticed, file, entries, snapshots)
         }
       }
   }
@@ -64,8 +64,8 @@ pub spec fn are_warnings_for(noticed: [Warning], folder: Path) -> Bool {
 pub spec fn is_report(text: [u8], labels_text: [u8], folder: Path) -> Bool {
   any labels.parse(_) returned file {
     labels.is_read_from(file, labels_text) and any join.point_in_time(_, _) returned examples {
-      are_examples_of(examples, file) and any warnings.for_folder(_, _) returned noticed {
-        are_warnings_for(noticed, folder) and training.is_report_of(text, examples, noticed)
+      are_examples_of(examples, file) and any warnings.for_inputs(_, _, _) returned noticed {
+        are_warnings_for(noticed, file, folder) and training.is_report_of(text, examples, noticed)
       }
     }
   }

@@ -66,6 +66,21 @@ class Serving(unittest.TestCase):
     def test_other_files_are_ignored(self):
         self.assertEqual(rows({"1.csv": HEADER, ".2.csv": "junk", "notes.txt": "junk"}, a=1), [])
 
+    def test_a_snapshot_is_judged_by_what_was_read_even_if_it_then_grows(self):
+        for start, rest, ends_in_line_feed in [(f"a,{T1},12", "0.50\n", False), (f"a,{T1},12\n", "b,19", True)]:
+
+            class Overtaken(FeatureServer):
+                def _load_rows(self, rows, tables):
+                    super()._load_rows(rows, tables)
+                    path.write_text(HEADER + start + rest)
+
+            with self.subTest(start), tempfile.TemporaryDirectory() as folder:
+                path = pathlib.Path(folder, "1.csv")
+                path.write_text(HEADER + start)
+                server = Overtaken(folder)
+                self.assertEqual(list(server.rows_as_of({"a": 1})), [("a", 1, ("12",))])
+                self.assertEqual(server.snapshots, [("1.csv", ends_in_line_feed)])
+
     def test_a_cell_can_be_long(self):
         cell = "9" * 200_000
         self.assertEqual(rows({"1.csv": f"{HEADER}a,{T1},{cell}\n"}, a=1), [("a", 1, (cell,))])

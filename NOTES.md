@@ -1,35 +1,28 @@
 # Notes
 
-## Open questions about the spec
-- **Does a rejected row end the run?** It does here, and nothing is written. A server that has
-  leaked one row may have left out the right one, so carrying on could give stale features.
-- **What if two snapshots disagree about one entity at one time?** The folder is refused. Choosing
-  the newer file could leak a correction that was made after the event. Exact repeats are fine.
-- **Is there one feature table or several?** One. Every snapshot has the same columns, and a label
-  gets one whole row. An empty cell in that row isn't filled in from an older row.
-- **Are missing features a failure?** No. They're marked and reported, and the exit code is 0.
-- **Is the server trusted to serve every row, with its true stamp?** Yes. If it leaves one out, a
-  label gets a stale feature, and if it backdates one, a later value leaks. To notice, the bridge
-  would have to read the snapshots itself.
-- **How long may the server take?** There's no limit, so one that hangs has to be interrupted.
-- **Can the team's files be under /usr, as in many containers?** The sandbox lets the module read
-  the system's folders, such as all of /usr, so it doesn't hide files that are kept there.
-
 ## Rules that must always hold
 1. An event never sees a feature from after its own time, or from another entity.
 2. An event gets the latest feature that was known at its time.
-3. No label is dropped, changed or moved. One with no feature is marked missing and reported.
+3. No label is dropped, changed or moved. One with no feature is marked missing and reported, and
+   the exit code is still 0.
 4. A response is rejected as it arrives if it has a row stamped after the requested time, or if its
-   rows aren't in entity-then-time order.
+   rows aren't in entity-then-time order. That ends the run, and nothing is written.
 5. A run never leaves half a training file, and never overwrites its own inputs.
 6. The Python module can read the snapshot folder, and none of the team's other files, as long as
-   they're outside the system's folders.
+   they're outside the system's folders, such as all of /usr, which stay readable.
 7. When a run succeeds, everything directly in the snapshot folder was read, is hidden, or is named
    in the report.
 8. No input that ends without a line break is used without the report saying so.
 9. The report has every missing label, in order, and ends with the right counts.
 
 ## Other rules
+- A run reads one feature table, and a label gets one whole row of it. An empty cell in that row
+  isn't filled in from an older row.
+- The folder is refused if two rows disagree about one entity at one time, since choosing the newer
+  file could leak a correction that was made after the event. Exact repeats are fine.
+- The server is trusted to serve every row, with its true stamp. If it leaves one out, a label gets a
+  stale feature, and if it backdates one, a later value leaks.
+- The server has no time limit, so one that hangs has to be interrupted.
 - Entities match exactly, with no trimming or change of case, and are ordered by their UTF-8 bytes.
 - Two rows in a response with the same entity and time count as out of order.
 - A feature never expires, however long before the label it was stamped.
@@ -44,7 +37,7 @@
 - An entry counts as read only if it was read as a snapshot, under its own name. So a link's target
   can get a warning, and so can a labels file that's kept in the folder.
 - The folder is listed for the warnings just before the save, so a snapshot that arrived too late to
-  be read is named too.
+  be read is named too. One that's replaced under the same name after it was read isn't.
 - In a warning's name, each sequence of bytes that isn't UTF-8 is shown as one U+FFFD.
 - Features are written in the column order of the snapshot whose name sorts first.
 - A run is refused if the training file would have two columns with the same name.

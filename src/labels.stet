@@ -74,6 +74,8 @@ fn read_rows(text: Str) -> LabelFile {
   while reader.next() {
     invariant labels.size < rows.size
       and csv.table_of(reader.remaining(), ',') == rows[1 + labels.size..]
+
+    // Each label so far has the cells of its own row, and takes its entity and time from them.
     invariant every at, label in labels {
       are_same(label.cells, rows[1 + at]) and matches_cells(label, reader.names)
     }

@@ -2,41 +2,57 @@
 
 ## Rules that must always hold
 1. An event never sees a feature from after its own time, or from another entity.
-2. An event gets the latest feature that was known at its time.
-3. No label is dropped, changed or moved. One with no feature is marked missing and reported, and
-   the exit code is still 0.
+2. From each table, an event gets the latest row that was known at its time, unless that row has
+   expired. A row is known from its stamp plus the table's delay.
+3. No label is dropped, changed or moved, whichever tables lack it. Where it has no values, it's
+   marked missing or expired and reported, and the exit code is still 0.
 4. A response is rejected as it arrives if it has a row stamped after the requested time, or if its
    rows aren't in entity-then-time order. That ends the run, and nothing is written.
 5. A run never leaves half a training file, and never overwrites its own inputs.
 6. The Python module can read the snapshot folder, and none of the team's other files, as long as
    they're outside the system's folders, such as all of /usr, which stay readable.
-7. When a run succeeds, everything directly in the snapshot folder was read, is hidden, or is named
-   in the report.
+7. When a run succeeds, everything directly in the snapshot folder or in a table's folder was read,
+   is hidden, or is named in the report.
 8. No input that ends without a line break is used without the report saying so.
-9. The report has every missing label, in order, and ends with the right counts.
+9. The report has every label and table with no values, in order, and ends with the right counts.
+10. No label gets a value before its table's delay has passed, or one that's older than its table's
+    maximum age.
+11. Each table's cells are those that a run on it alone would give.
+12. A run with no `--table`, `--delay` or `--max-age` pays nothing for them: its files, report and
+    messages have no prefix and no expired count, and it's no slower.
 
 ## Other rules
-- A run reads one feature table, and a label gets one whole row of it. An empty cell in that row
-  isn't filled in from an older row.
-- The folder is refused if two rows disagree about one entity at one time, since choosing the newer
+- A label gets one whole row of each table. An empty cell in that row isn't filled in from an older
+  row.
+- A table is refused if two rows disagree about one entity at one time, since choosing the newer
   file could leak a correction that was made after the event. Exact repeats are fine.
 - The server is trusted to serve every row, with its true stamp. If it leaves one out, a label gets a
   stale feature, and if it backdates one, a later value leaks.
 - The server has no time limit, so one that hangs has to be interrupted.
 - Entities match exactly, with no trimming or change of case, and are ordered by their UTF-8 bytes.
 - Two rows in a response with the same entity and time count as out of order.
-- A feature never expires, however long before the label it was stamped.
+- A table with no maximum age never expires, however long before the label a row was stamped.
+- The server is asked for rows as of the label's own time, and the bridge applies the delay. So a row
+  that's stamped by then but not yet known is passed over, and doesn't get its response rejected.
+- Tables are read one after another, in the order given, and the first that fails ends the run.
+- A table can be a link to a folder inside the snapshot folder. A link that leaves the snapshot
+  folder on its way, such as `../snapshots/orders-2`, counts as leading out even if it comes back,
+  since the program's limits don't let it be listed.
+- A snapshot can't be a link that leads out of its own table's folder, even to another table's.
+- Table names match exactly, so `Orders` isn't `orders`. One that begins with a dash has to be joined
+  to its option, as in `--table=-old`.
+- A second delay or age is refused even if it's the same as the first.
 - A time is refused if it has no offset, is only a date, is a leap second or has more than nine
   decimal places, since guessing or rounding could leak. A snapshot's year can't be 0000.
 - An offset can also be written as +0530 or +05, and a space can stand for the `T`.
 - A label or a snapshot row with an empty entity, a bad time or the wrong number of cells stops the
   run, and its first line is named. Blank lines are skipped.
-- In the snapshot folder, hidden files, subfolders and names that don't end in .csv (in any case)
+- In a table's folder, hidden files, subfolders and names that don't end in .csv (in any case)
   aren't read. A folder with no snapshots is refused. So is a .csv name that's a pipe, a device, a
   broken link or a link that leads out of the folder.
-- An entry counts as read only if it was read as a snapshot, under its own name. So a link's target
-  can get a warning, and so can a labels file that's kept in the folder.
-- The folder is listed for the warnings just before the save, so a snapshot that arrived too late to
+- An entry counts as read only if it was read as a snapshot or a table, under its own name. So a
+  link's target can get a warning, and so can a labels file that's kept in the folder.
+- Folders are listed for the warnings just before the save, so a snapshot that arrived too late to
   be read is named too. One that's replaced under the same name after it was read isn't.
 - In a warning's name, each sequence of bytes that isn't UTF-8 is shown as one U+FFFD.
 - Features are written in the column order of the snapshot whose name sorts first.

@@ -44,16 +44,21 @@ def parse_time(text):
     return (moment - EPOCH) // SECOND * 10**9 + int(fraction.ljust(9, "0"))
 
 
+def path_inside(folder, name):
+    """Returns the path of an entry in the folder. A link can't lead out of the folder."""
+    path, top = os.path.join(folder, name), os.path.realpath(folder)
+    if os.path.commonpath([top, os.path.realpath(path)]) != top:
+        raise SnapshotError(f"{path}: it's a link that leads out of the folder")
+    return path
+
+
 def is_snapshot(folder, name):
     """Returns False for what's ignored. Anything else that can't be served is refused, since
     skipping it could leave a label with a stale feature."""
     if name.startswith(".") or not name.lower().endswith(".csv"):
         return False
 
-    path, top = os.path.join(folder, name), os.path.realpath(folder)
-    if os.path.commonpath([top, os.path.realpath(path)]) != top:
-        raise SnapshotError(f"{path}: it's a link that leads out of the folder")
-
+    path = path_inside(folder, name)
     try:
         mode = os.stat(path).st_mode
     except OSError as error:

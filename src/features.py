@@ -1,18 +1,18 @@
 """Answers the port in features.stet, by calling the older module."""
 import os
 
-from feature_server import FeatureServer, SnapshotError
+from feature_server import FeatureServer, SnapshotError, path_inside
 from stet import BadSnapshots, Row, Snapshot
 
 
 class Server:
-    def __init__(self, snapshots):
-        self._server = FeatureServer(snapshots)
+    def __init__(self, folder):
+        self._server = FeatureServer(folder)
 
     @staticmethod
-    def load(snapshots):
+    def load(snapshots, table):
         try:
-            return Server(snapshots)
+            return Server(snapshots if table is None else path_inside(snapshots, table))
         except SnapshotError as error:
             # The message has a file's name in it, which might not be UTF-8.
             raise BadSnapshots(str(error).encode(errors="backslashreplace").decode()) from error

@@ -14,12 +14,15 @@ pub data Snapshot { name: List<u8>, ends_in_line_feed: Bool }
 
 pub data BadSnapshots { message: Text }
 
-// The feature tables, which stay loaded in Python until this is dropped.
+// One feature table, which stays loaded in Python until this is dropped.
 pub foreign type Server
 
 // How long these take depends on the size of the snapshots, so they have no time limit.
 pub port Features {
-  Server.load(snapshots: grants.Readable) within forever -> ok(Server) | failed(BadSnapshots)
+  // Loads the subfolder that `table` names, or with none, the snapshot folder itself.
+  Server.load(snapshots: grants.Readable, table: Text?) within forever
+    -> ok(Server) | failed(BadSnapshots)
+
   Server.feature_names(self) readonly -> List<Text>
   Server.snapshots(self) readonly -> List<Snapshot>
 

@@ -6,7 +6,8 @@ const march_1 = instants.parse("2026-03-01T00:00:00Z") else panic("that's a time
 const march_8 = instants.parse("2026-03-08T00:00:00Z") else panic("that's a time")
 
 fn load_sample() -> Server {
-  :ok(server) = Server.load(grants.readable("testdata/snapshots")) else panic("the sample loads")
+  :ok(server) =
+    Server.load(grants.readable("testdata/snapshots"), none) else panic("the sample loads")
   server
 }
 
@@ -23,7 +24,20 @@ test "the Python server answers one request after another from its loaded tables
 }
 
 test "a folder with no snapshots doesn't load" {
-  expect Server.load(grants.readable("empty")) is :failed(e) and e.message.contains("no .csv files")
+  expect Server.load(grants.readable("empty"), none) is :failed(e)
+    and e.message.contains("no .csv files")
+}
+
+test "a table is served from its own subfolder, and from no other" {
+  :ok(server) = Server.load(grants.readable("testdata/tables"), "orders") else panic("it loads")
+  expect server.feature_names() == ["n"]
+  expect server.rows_as_of(Map.of_pairs([("bob", march_8 * 2)]))
+    == :ok([Row { entity: "bob", time: march_1, values: ["1"] }])
+}
+
+test "a table that isn't there doesn't load" {
+  expect Server.load(grants.readable("testdata/tables"), "refunds") is :failed(e)
+    and e.message.ends_with("/refunds: No such file or directory")
 }
 
 // Asks for ann up to time 5 and bob up to time 9, from a server that answers with these rows.

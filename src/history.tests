@@ -5,7 +5,8 @@ import ./fakes { label, row }
 import ./instants
 
 fn load_sample() -> Server {
-  :ok(server) = Server.load(grants.readable("testdata/snapshots")) else panic("the sample loads")
+  :ok(server) =
+    Server.load(grants.readable("testdata/snapshots"), none) else panic("the sample loads")
   server
 }
 

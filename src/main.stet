@@ -117,7 +117,7 @@ fn read_labels(options: Options) -> LabelFile {
 }
 
 fn start_server(snapshots: grants.Readable) -> Server {
-  match take Server.load(snapshots) {
+  match take Server.load(snapshots, none) {
     :ok(server) => server
     :failed(error) => fail Failure.bad_file(error.message)
     :timed_out | :canceled | :malformed => fail Failure.stopped("the feature server didn't start")

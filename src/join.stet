@@ -1,10 +1,15 @@
 // Pairs each label with the latest feature row that was known at its time.
-import ./features { Row }
+import ./features { Row, Snapshot }
 import ./labels { Label }
+import ./tables { Table }
 
-pub type Example { pub readonly label: Label, pub readonly feature: Row? }
-  // An event never sees the future, or another entity.
-  claim if @feature is some(row) { row.entity == @label.entity and row.time <= @label.time }
+// One table's part in a run. `features` has an item for each label, in order.
+pub data Joined {
+  table: Table,
+  feature_names: List<Text>,
+  features: List<Row?>,
+  snapshots: List<Snapshot>,
+}
 
 spec fn qualifies(row: Row, label: Label) -> Bool {
   row.entity == label.entity and row.time <= label.time
@@ -18,14 +23,20 @@ pub spec fn is_latest(feature: Row?, label: Label, rows: [Row]) -> Bool {
   }
 }
 
-pub fn point_in_time(events: [Label], rows: [Row]) -> List<Example> {
+// True if no event sees the future, or another entity.
+pub spec fn is_safe(features: [Row?], events: [Label]) -> Bool {
+  features.size == events.size and every at, label in events {
+    if features[at] is some(row) { row.entity == label.entity and row.time <= label.time }
+  }
+}
+
+pub fn point_in_time(events: [Label], rows: [Row]) -> List<Row?> {
   proved require features.ordered(rows)
   claim result.size == events.size
-  claim every at, example in result {
-    example.label == events[at] and is_latest(example.feature, events[at], rows)
-  }
+  claim every at, feature in result { is_latest(feature, events[at], rows) }
+  claim is_safe(result, events)
 
-  events.map(label => Example { label, feature: latest_feature(label, rows) })
+  events.map(label => latest_feature(label, rows))
 }
 
 fn latest_feature(label: Label, rows: [Row]) -> Row? {

@@ -3,7 +3,7 @@ import ./instants { Instant }
 
 fn feature_for(entity: Str, time: Instant) -> Row? {
   rows = [row("ann", 10), row("ann", 20), row("cy", 5)]
-  point_in_time([label(entity, time)], rows)[0].feature
+  point_in_time([label(entity, time)], rows)[0]
 }
 
 test "a label gets the latest row at or before its time" {
@@ -21,5 +21,7 @@ test "a label doesn't get a later row, or a neighbor's" {
 
 test "labels keep their order and their repeats, even with no rows" {
   events = [label("bob", 2), label("ann", 1), label("bob", 2)]
-  expect point_in_time(events, []).map(example => example.label) == events
+  expect point_in_time(events, []) == [none, none, none]
+  expect point_in_time(events, [row("ann", 0), row("bob", 0)])
+    == [row("bob", 0), row("ann", 0), row("bob", 0)]
 }

@@ -10,10 +10,11 @@ import system
 import tasks
 import ./features { Features, Row, Server, Snapshot }
 import ./history
-import ./join
+import ./join { Joined }
 import ./labels { LabelFile }
 import ./promises
-import ./training { Layout }
+import ./tables { Table }
+import ./training
 import ./warnings
 
 // Builds a training file, in which each label has the latest features at or before its time.
@@ -27,35 +28,45 @@ Options is cli.Cli { snapshots as "--snapshots FOLDER" }
 
 const standard_output: Path = "/dev/stdout"
 
-type Failure = bad_file(Text) | rejected(Text) | stopped(Text)
+type Failure = bad_file(Text) | rejected(Table, Text) | stopped(Table, Text)
 
-// A fetch stops at the first rejected response. A run can't then ask again, or save without it.
-claim before history.fetch(_, _, _) { not history.fetch called }
+// A table is fetched once, and that stops at the first rejected response. A run can't then ask
+// again, even of another table, or save without it.
+claim before history.fetch(_, _, _) inside join_table { not history.fetch called }
 claim never uses Features.rows_as_of except [history.fetch]
-claim before io.save(_, _, _) { history.fetch returned _ }
+claim before join_table(_, _, _) { join_table never failed }
+claim before io.save(_, _, _) { join_table never failed }
 
 // A crash in Python is a panic in its caller, so only the function that catches those may call it.
 claim never uses Features except [fetch_rows]
 
-// What's saved is the training file for the labels that the command line names.
+// True if this is the labels file that the command line names.
+spec fn is_named_by(file: LabelFile, options: Options) -> Bool {
+  any io.read_text(from, _) returned labels_text {
+    from == options.labels.path() and labels.is_read_from(file, labels_text)
+  }
+}
+
+// What's saved is the training file for the labels and tables that the command line names. The
+// claims on join_tables and join_table say what each table holds.
 claim before io.save(_, text, _) {
   any cli.read<Options>(_, _, _, _, _) returned options {
-    any io.read_text(from, _) returned labels_text {
-      from == options.labels.path() and promises.is_training_file(text, labels_text)
+    any join_tables(_, _, file) returned joined {
+      is_named_by(file, options) and training.is_file_of(text, file, joined)
     }
   }
 }
 
 // No row of it has a feature from after its label.
-claim before io.save(_, text, _) { promises.has_no_leak(text) }
+claim before io.save(_, text, _) { promises.has_no_leak(text, Table {}) }
 
-// The report is about those same labels and the snapshot folder, and is printed once the file is
-// saved.
+// The report is about those same labels and tables, and the snapshot folder, and is printed once
+// the file is saved.
 claim before io.write_stdout(text) {
   io.save returned _ and any cli.read<Options>(_, _, _, _, _) returned options {
-    any io.read_text(from, _) returned labels_text {
-      from == options.labels.path()
-        and promises.is_report(text, labels_text, options.snapshots.path())
+    any join_tables(_, _, file) returned joined {
+      is_named_by(file, options)
+        and promises.is_report(text, file, joined, options.snapshots.path())
     }
   }
 }
@@ -67,8 +78,8 @@ claim never uses files except [files.read, io.save]
 claim before io.save(path, _, _) {
   any cli.read<Options>(_, _, _, _, _) returned options {
     path == options.out.path()
-      and Layout.to_csv returned _
-      and after Layout.to_csv(_, _) returned _ {
+      and training.to_csv returned _
+      and after training.to_csv(_, _) returned _ {
         is_apart_from_inputs(options) and is_apart_from_report(options)
       }
   }
@@ -116,21 +127,22 @@ fn read_labels(options: Options) -> LabelFile {
   labels.parse(text) catch e { fail Failure.bad_file("{options.labels}: {e}") }
 }
 
-fn start_server(snapshots: grants.Readable) -> Server {
-  match take Server.load(snapshots, none) {
+fn start_server(snapshots: grants.Readable, table: Table) -> Server {
+  match take Server.load(snapshots, table.name) {
     :ok(server) => server
-    :failed(error) => fail Failure.bad_file(error.message)
-    :timed_out | :canceled | :malformed => fail Failure.stopped("the feature server didn't start")
+    :failed(error) => fail Failure.bad_file(table.prefix(": ") + error.message)
+    :timed_out | :canceled | :malformed =>
+      fail Failure.stopped(table, "the feature server didn't start")
   }
 }
 
-// What the server supplies: the names of its features, which complete the layout, its rows, and the
-// files that it took them from.
-data Fetched { layout: Layout, rows: List<Row>, snapshots: List<Snapshot> }
+// What the server supplies for a table: the names of its features, its rows, and the files that it
+// took them from.
+data Fetched { feature_names: List<Text>, rows: List<Row>, snapshots: List<Snapshot> }
 
-spec fn is_fetched_for(fetched: Fetched, file: LabelFile) -> Bool {
-  Layout.new returned fetched.layout
-    and promises.is_layout_of(fetched.layout, file)
+spec fn is_fetched_for(fetched: Fetched, table: Table, file: LabelFile) -> Bool {
+  promises.was_loaded(table)
+    and Features.feature_names returned fetched.feature_names
     and Features.snapshots returned fetched.snapshots
     and history.fetch returned fetched.rows
     and features.ordered(fetched.rows)
@@ -138,58 +150,83 @@ spec fn is_fetched_for(fetched: Fetched, file: LabelFile) -> Bool {
     and every label in file.labels { history.was_asked_about(label) }
 }
 
-fn ask_server(snapshots: grants.Readable, file: LabelFile) -> Fetched {
-  claim if succeeds { is_fetched_for(result, file) }
+fn ask_server(snapshots: grants.Readable, table: Table, file: LabelFile) -> Fetched {
+  claim if succeeds { is_fetched_for(result, table, file) }
 
-  server = start_server(snapshots)
-  layout = Layout(file.columns, server.feature_names()) catch clash {
-    // A LogLine quotes a name that's empty or isn't a plain word.
-    message: LogLine = "the training file would have two columns named {clash.name}"
-    fail Failure.bad_file("{message}")
-  }
+  server = start_server(snapshots, table)
+  feature_names = server.feature_names()
+
+  // The whole header is checked later. This saves the user a long wait for the commonest clash.
+  training.check_distinct(file.columns + training.columns_of(table, feature_names))
 
   rows = history.fetch(server, history.requests_for(file.labels)) catch _ {
-    fail Failure.rejected("it can't be read as rows")
+    fail Failure.rejected(table, "it can't be read as rows")
   }
 
-  Fetched { layout, rows, snapshots: server.snapshots() }
+  Fetched { feature_names, rows, snapshots: server.snapshots() }
 }
 
 // A call panics if Python crashes, or if its response breaks one of the port's guarded claims.
 // Isolating the calls gives each of those a message and an exit code of its own.
-fn fetch_rows(snapshots: grants.Readable, file: LabelFile) -> Fetched {
-  claim if succeeds { is_fetched_for(result, file) }
+fn fetch_rows(snapshots: grants.Readable, table: Table, file: LabelFile) -> Fetched {
+  claim if succeeds { is_fetched_for(result, table, file) }
 
-  tasks.isolated(() => ask_server(snapshots, file)) catch tasks.StopReport(report) {
+  tasks.isolated(() => ask_server(snapshots, table, file)) catch tasks.StopReport(report) {
     if runtime.last_stop()?.kind == "Ensures" {
       fail Failure.rejected(
-        "a row wasn't requested, is after the requested time, or is out of entity-then-time order"
+        table,
+        "a row wasn't requested, is after the requested time, or is out of entity-then-time order",
       )
     }
 
-    fail Failure.stopped("fetching the features stopped: {report}")
+    fail Failure.stopped(table, "fetching the features stopped: {report}")
   }
+}
+
+// This is all that a table's features depend on, so the other tables can't change them.
+fn join_table(folder: grants.Readable, table: Table, file: LabelFile) -> Joined {
+  claim if succeeds {
+    history.fetch returned _ and promises.is_join_of(result, table, file)
+  }
+
+  claim if succeeds { join.is_safe(result.features, file.labels) }
+
+  Fetched { feature_names, rows, snapshots } = fetch_rows(folder, table, file)
+  Joined { table, feature_names, features: join.point_in_time(file.labels, rows), snapshots }
+}
+
+// The tables take turns, so only one table's rows are in memory at a time.
+fn join_tables(folder: grants.Readable, chosen: [Table], file: LabelFile) -> List<Joined> {
+  claim if succeeds {
+    result.size == chosen.size and every at, part in result {
+      join_table(_, chosen[at], file) returned part
+        and part.table == chosen[at]
+        and join.is_safe(part.features, file.labels)
+    }
+  }
+
+  var joined = List<Joined>()
+  for table in chosen { joined.push(join_table(folder, table, file)) }
+  joined
 }
 
 fn run(options: Options) {
   check_output(options)
   file = read_labels(options)
-  Fetched { layout, rows, snapshots } = fetch_rows(grants.readable(options.snapshots.path()), file)
-  examples = join.point_in_time(file.labels, rows)
-  prove promises.are_examples_of(examples, file)
-  text = layout.to_csv(examples) catch _ {
-    fail Failure.rejected("a row doesn't have one value for each feature")
+  joined = join_tables(grants.readable(options.snapshots.path()), [Table {}], file)
+  text = training.to_csv(file, joined) catch training.WrongWidth(wrong) {
+    fail Failure.rejected(wrong.table, "a row doesn't have one value for each feature")
   }
 
-  proof promises.examples_never_leak(text, layout, file.columns, examples)
+  proof promises.joins_never_leak(text, file, joined)
 
   // The folder is listed this late so that an export which arrived during the run is named too.
-  noticed = warnings.for_inputs(file, io.list_names(options.snapshots.path()), snapshots)
+  noticed = warnings.for_inputs(file, io.list_names(options.snapshots.path()), joined[0].snapshots)
 
   // A link may have changed since the first check, which only saves the user a long wait.
   check_output(options)
   io.save(options.out.path(), text)
-  io.write_stdout(training.report(examples, noticed))
+  io.write_stdout(training.report(file.labels, joined, noticed))
 }
 
 fn report_error(exit_code: u8, message: Str) -> u8 {
@@ -207,9 +244,15 @@ fn main() -> u8 {
   run(options) catch e {
     return match e {
       io.Error(error) => report_error(1, error.unquoted())
-      Failure(:bad_file(message) | :stopped(message)) => report_error(1, message)
-      Failure(:rejected(reason)) =>
-        report_error(3, "the feature server's response was rejected: {reason}")
+      training.ColumnClash(clash) => {
+        // A LogLine quotes a name that's empty or isn't a plain word.
+        message: LogLine = "the training file would have two columns named {clash.name}"
+        report_error(1, "{message}")
+      }
+      Failure(:bad_file(message)) => report_error(1, message)
+      Failure(:stopped(table, message)) => report_error(1, table.prefix(": ") + message)
+      Failure(:rejected(table, reason)) =>
+        report_error(3, table.prefix(": ") + "the feature server's response was rejected: {reason}")
     }
   }
 

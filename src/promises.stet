@@ -6,9 +6,10 @@ import io
 import time
 import ./features { Features, Row }
 import ./history
-import ./join { Example }
+import ./join { Joined }
 import ./labels { Label, LabelFile }
-import ./training { Layout }
+import ./tables { Table }
+import ./training
 import ./warnings { Warning }
 
 // True if the server was asked about the label, and `feature` is the latest qualifying row in all
@@ -19,55 +20,44 @@ spec fn is_latest_served(feature: Row?, label: Label) -> Bool {
   }
 }
 
-// True if there's one example for each label, in order, with the feature that it should have.
-pub spec fn are_examples_of(examples: [Example], file: LabelFile) -> Bool {
-  examples.size == file.labels.size and every at, example in examples {
-    example.label == file.labels[at] and is_latest_served(example.feature, example.label)
-  }
+// True if the server loaded this table, and no other.
+pub spec fn was_loaded(table: Table) -> Bool {
+  Features.load returned :ok(_) and every Features.load(_, name) returned _ { name == table.name }
 }
 
-// True if the columns are the labels' own, the two marks, and the features that the server named.
-pub spec fn is_layout_of(layout: Layout, file: LabelFile) -> Bool {
-  any Features.feature_names(_) returned names {
-    layout.header == file.columns + ["feature_status", "feature_time"] + names
-      and layout.feature_count == names.size
-  }
-}
-
-// True if `text` is the right training file for this text of a labels file. The calls that it names
-// only supply the values in between, and nothing is assumed about them.
-pub spec fn is_training_file(text: [u8], labels_text: [u8]) -> Bool {
-  any labels.parse(_) returned file {
-    labels.is_read_from(file, labels_text)
-      and any Layout.new(_, _) returned layout {
-        is_layout_of(layout, file) and any join.point_in_time(_, _) returned examples {
-          are_examples_of(examples, file) and layout.is_file_of(text, examples)
-        }
-      }
-  }
+// True if `part` has what the server said of this table, with the feature that each label should
+// have. This is about the calls that one table's join makes.
+pub spec fn is_join_of(part: Joined, table: Table, file: LabelFile) -> Bool {
+  part.table == table
+    and was_loaded(table)
+    and Features.feature_names returned part.feature_names
+    and Features.snapshots returned part.snapshots
+    and part.features.size == file.labels.size
+    and every at, label in file.labels { is_latest_served(part.features[at], label) }
 }
 
 // True if these are the warnings for the labels, for the snapshots that the server says it read,
 // and for what was in the folder once the training file's text was ready.
-pub spec fn are_warnings_for(noticed: [Warning], file: LabelFile, folder: Path) -> Bool {
-  any Features.snapshots(_) returned snapshots {
-    Layout.to_csv returned _
-      and after Layout.to_csv(_, _) returned _ {
-        any io.list_names(listed) returned entries {
-          listed == folder and warnings.are_for_inputs(noticed, file, entries, snapshots)
-        }
+pub spec fn are_warnings_for(
+  noticed: [Warning],
+  file: LabelFile,
+  joined: [Joined],
+  folder: Path,
+) -> Bool {
+  training.to_csv returned _ and after training.to_csv(_, _) returned _ {
+    any io.list_names(listed) returned entries {
+      listed == folder and every part in joined {
+        warnings.are_for_inputs(noticed, file, entries, part.snapshots)
       }
+    }
   }
 }
 
-// True if `text` is the right report for this text of a labels file, and this snapshot folder.
-pub spec fn is_report(text: [u8], labels_text: [u8], folder: Path) -> Bool {
-  any labels.parse(_) returned file {
-    labels.is_read_from(file, labels_text) and any join.point_in_time(_, _) returned examples {
-      are_examples_of(examples, file) and any warnings.for_inputs(_, _, _) returned noticed {
-        are_warnings_for(noticed, file, folder) and training.is_report_of(text, examples, noticed)
-      }
-    }
+// True if `text` is the right report for these labels and tables, and this snapshot folder.
+pub spec fn is_report(text: [u8], file: LabelFile, joined: [Joined], folder: Path) -> Bool {
+  any warnings.for_inputs(_, _, _) returned noticed {
+    are_warnings_for(noticed, file, joined, folder)
+      and training.is_report_of(text, file.labels, joined, noticed)
   }
 }
 
@@ -80,23 +70,23 @@ spec fn is_known_in_time(feature_time: [u8], label_time: [u8]) -> Bool {
 }
 
 // The harm that must never happen, as someone who has only the file would look for it: by the names
-// in its header, and with none of the program's own types.
-pub spec fn has_no_leak(text: [u8]) -> Bool {
+// in its header, and with none of the program's own rules.
+pub spec fn has_no_leak(text: [u8], table: Table) -> Bool {
   opaque
   rows = csv.table_of(text, ',')
   rows.size > 0
     and rows[0].find("time") is some(time_column)
-    and rows[0].find("feature_time") is some(stamp_column)
+    and rows[0].find(table.prefix_bytes("__") + "feature_time") is some(stamp_column)
     and every row in rows[1..] {
       row.size == rows[0].size and is_known_in_time(row[stamp_column], row[time_column])
     }
 }
 
-// An Example never has a later row, and the file shows both of its times under their own names.
-pub proof fn examples_never_leak(text: [u8], layout: Layout, columns: [Text], examples: [Example]) {
-  require layout.is_file_of(text, examples),
-    layout.header[..layout.status_column()] == columns,
-    columns.has("time"),
-    every example in examples { labels.matches_cells(example.label, columns) }
-  claim has_no_leak(text)
+// No label has a later row, and the file shows both of its times under their own names.
+pub proof fn joins_never_leak(text: [u8], file: LabelFile, joined: [Joined]) {
+  require training.is_file_of(text, file, joined),
+    file.columns.has("time"),
+    every label in file.labels { labels.matches_cells(label, file.columns) },
+    every part in joined { join.is_safe(part.features, file.labels) }
+  claim every part in joined { has_no_leak(text, part.table) }
 }

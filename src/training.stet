@@ -1,110 +1,173 @@
-// Lays out the training file, and the report of labels that have no feature and of warnings.
+// Lays out the training file, and the report of labels that have no values and of warnings.
 import csv
 import printf
+import ./features { Row }
 import ./instants
-import ./join { Example }
-import ./labels { Label, are_same }
+import ./join { Joined }
+import ./labels { Label, LabelFile, are_same }
+import ./tables { Table }
 import ./warnings { Warning }
 
 pub data ColumnClash { name: Text }
 
-// The server sent a row that doesn't have one value for each feature.
-pub data WrongWidth {}
+// The server sent a row that doesn't have one value for each of this table's features.
+pub data WrongWidth { table: Table }
 
-pub type Layout { pub readonly header: List<Text>, pub readonly feature_count: Size }
-  // The label's columns come first, then these two, and then the features.
-  claim @header.size >= 2 + @feature_count
-  claim @header[@header.size - @feature_count - 2] == "feature_status"
-  claim @header[@header.size - @feature_count - 1] == "feature_time"
-  claim are_distinct(@header)
-
-spec fn are_distinct(names: [Text]) -> Bool {
+pub spec fn are_distinct(names: [List<u8>]) -> Bool {
   every later in 0..names.size {
     every earlier in 0..later { names[earlier] != names[later] }
   }
 }
 
-// A name that's used twice is refused, since a reader could take a feature for the label.
-pub fn Layout.new(label_columns: [Text], feature_names: [Text]) -> Layout {
-  spec names = label_columns + ["feature_status", "feature_time"] + feature_names
-  claim succeeds == are_distinct(names)
-  claim if succeeds {
-    result.header == names and result.feature_count == feature_names.size
-  }
+spec fn bytes_of(cells: [Text]) -> [List<u8>] { cells.map(cell => cell.bytes) }
 
-  header = label_columns + ["feature_status", "feature_time"] + feature_names
+// A name that's used twice is refused, since a reader could take a feature for the label.
+pub fn check_distinct(names: [Text]) {
+  claim succeeds == are_distinct(bytes_of(names))
+
   var seen = Set<Text>()
-  for at, name in header {
-    invariant every other in seen { header[..at].has(other) }
+  for at, name in names {
+    invariant every other in seen { names[..at].has(other) }
 
     if seen.has(name) { fail ColumnClash { name } }
     seen.add(name)
   }
-
-  Layout { header, feature_count: feature_names.size }
 }
 
-// The position of the column feature_status, which is also the number of the label's own columns.
-pub spec fn Layout.status_column(self) -> Int { @header.size - @feature_count - 2 }
+// The position of a table's first column. The label's own columns come first, and then each table
+// has a status, a stamp and its features.
+pub spec fn start_of(number: Int, file: LabelFile, joined: [Joined]) -> Int {
+  file.columns.size + joined[..number].sum(earlier => 2 + earlier.feature_names.size)
+}
 
-// True if there's a cell under each name of the header: the label's own, and then its feature or a
-// mark that it has none.
-pub spec fn Layout.shows(self, cells: [List<u8>], example: Example) -> Bool {
-  status = @status_column()
-  cells.size == @header.size
-    and are_same(example.label.cells, cells[..status])
-    and match example.feature {
-      some(row) => cells[status] == "found"
-        and instants.means(cells[status + 1], row.time)
-        and are_same(row.values, cells[status + 2..])
-      none => cells[status] == "missing" and every cell in cells[status + 1..] { cell == "" }
+// True if the table's columns are in the header from `start` on, each under the table's prefix.
+pub spec fn has_columns(header: [List<u8>], start: Int, table: Table, names: [Text]) -> Bool {
+  prefix = table.prefix_bytes("__")
+  0 <= start <= header.size - 2 - names.size
+    and header[start] == prefix + "feature_status"
+    and header[start + 1] == prefix + "feature_time"
+    and every at, name in names { header[start + 2 + at] == prefix + name.bytes }
+}
+
+pub fn columns_of(table: Table, feature_names: [Text]) -> List<Text> {
+  claim result.size == 2 + feature_names.size
+  claim has_columns(bytes_of(result), 0, table, feature_names)
+
+  prefix = table.prefix("__")
+  [prefix + "feature_status", prefix + "feature_time"] + feature_names.map(name => prefix + name)
+}
+
+// True if the header has the label's columns and then each table's, in order, and no others.
+pub spec fn is_header_of(header: [List<u8>], file: LabelFile, joined: [Joined]) -> Bool {
+  header.size == start_of(joined.size, file, joined)
+    and are_same(file.columns, header[..file.columns.size])
+    and every number, part in joined {
+      has_columns(header, start_of(number, file, joined), part.table, part.feature_names)
     }
 }
 
-// True if a CSV reader finds the header in the text, and then one row for each example, in order.
-pub spec fn Layout.is_file_of(self, text: [u8], examples: [Example]) -> Bool {
-  opaque
-  rows = csv.table_of(text, ',')
-  rows.size == 1 + examples.size
-    and are_same(@header, rows[0])
-    and every at, example in examples { @shows(rows[1 + at], example) }
+fn header_of(file: LabelFile, joined: [Joined]) -> List<Text> {
+  claim is_header_of(bytes_of(result), file, joined)
+
+  var header = file.columns
+  for part in joined { header.append(columns_of(part.table, part.feature_names)) }
+  header
 }
 
-spec fn bytes_of(cells: [Text]) -> [List<u8>] { cells.map(cell => cell.bytes) }
-
-fn Layout.cells(self, example: Example) -> List<Text> {
-  proved require example.label.cells.size == @status_column()
-  claim fails == (example.feature is some(row) and row.values.size != @feature_count)
-  claim if succeeds { @shows(bytes_of(result), example) }
-
-  row = example.feature
-    else return example.label.cells + ["missing", ""] + List.filled(@feature_count, "")
-
-  if row.values.size != @feature_count { fail WrongWidth {} }
-  example.label.cells + ["found", instants.format_utc(row.time)] + row.values
+// True if the cells from `start` on show a feature of this width, or a mark that there's none.
+pub spec fn shows(cells: [List<u8>], start: Int, width: Int, feature: Row?) -> Bool {
+  0 <= start <= cells.size - 2 - width and match feature {
+    some(row) => cells[start] == "found"
+      and instants.means(cells[start + 1], row.time)
+      and row.values.size == width
+      and every at, value in row.values { cells[start + 2 + at] == value.bytes }
+    none => cells[start] == "missing"
+      and cells[start + 1] == ""
+      and every at in 0..width { cells[start + 2 + at] == "" }
+  }
 }
 
-pub fn Layout.to_csv(self, examples: [Example]) -> Text {
-  proved require every example in examples { example.label.cells.size == @status_column() }
-  claim fails == any example in examples {
-    example.feature is some(row) and row.values.size != @feature_count
+spec fn is_misfit(feature: Row?, width: Int) -> Bool {
+  feature is some(row) and row.values.size != width
+}
+
+fn cells_of(feature: Row?, table: Table, width: Size) -> List<Text> {
+  claim fails == is_misfit(feature, width)
+  claim if succeeds {
+    result.size == 2 + width and shows(bytes_of(result), 0, width, feature)
   }
 
-  claim if succeeds { @is_file_of(result, examples) }
+  row = feature else return ["missing", ""] + List.filled(width, "")
+  if row.values.size != width { fail WrongWidth { table } }
+  ["found", instants.format_utc(row.time)] + row.values
+}
+
+// True if each label has a cell for each of the file's columns, and an item in each table.
+pub spec fn are_aligned(file: LabelFile, joined: [Joined]) -> Bool {
+  (every label in file.labels { label.cells.size == file.columns.size })
+    and every part in joined { part.features.size == file.labels.size }
+}
+
+// True if there's a cell under each name of the header: the label's own, and then what each table
+// has for it.
+pub spec fn is_row_of(cells: [List<u8>], at: Int, file: LabelFile, joined: [Joined]) -> Bool {
+  cells.size == start_of(joined.size, file, joined)
+    and are_same(file.labels[at].cells, cells[..file.columns.size])
+    and every number, part in joined {
+      shows(cells, start_of(number, file, joined), part.feature_names.size, part.features[at])
+    }
+}
+
+fn row_of(at: Size, file: LabelFile, joined: [Joined]) -> List<Text> {
+  proved require are_aligned(file, joined) and at < file.labels.size
+  claim fails == any part in joined { is_misfit(part.features[at], part.feature_names.size) }
+  claim if succeeds { is_row_of(bytes_of(result), at, file, joined) }
+
+  var cells = file.labels[at].cells
+  for part in joined {
+    cells.append(cells_of(part.features[at], part.table, part.feature_names.size))
+  }
+
+  cells
+}
+
+// True if a CSV reader finds the header in the text, with no name twice, and then one row for each
+// label, in order.
+pub spec fn is_file_of(text: [u8], file: LabelFile, joined: [Joined]) -> Bool {
+  opaque
+  rows = csv.table_of(text, ',')
+  are_aligned(file, joined)
+    and rows.size == 1 + file.labels.size
+    and is_header_of(rows[0], file, joined)
+    and are_distinct(rows[0])
+    and every at in 0..file.labels.size { is_row_of(rows[1 + at], at, file, joined) }
+}
+
+pub fn to_csv(file: LabelFile, joined: [Joined]) -> Text {
+  proved require are_aligned(file, joined) and file.columns.size > 0
+  claim fails
+    == (check_distinct failed _ or any part in joined {
+      any feature in part.features { is_misfit(feature, part.feature_names.size) }
+    })
+
+  claim if succeeds { is_file_of(result, file, joined) }
+
+  header = header_of(file, joined)
+  check_distinct(header)
 
   var writer = csv.Writer.for_programs(',', line_ending: :lf)
-  spec var written: [List<Text>] = [@header]
+  spec var written: [List<Text>] = [header]
   spec empty = writer.pending_text()
-  writer.write_row(@header)
+  writer.write_row(header)
   proof csv.written_table_grows(writer.pending_text(), empty, written, 0, writer)
-  for at, example in examples {
-    invariant written.size == 1 + at and written[0] == @header
+  for at in 0..file.labels.size {
+    invariant written.size == 1 + at and written[0] == header
 
     // The text so far reads back as those rows.
     invariant csv.is_written_table(writer.pending_text(), written, ',', false)
-    invariant every done in 0..at { @shows(bytes_of(written[1 + done]), examples[done]) }
+    invariant every done in 0..at { is_row_of(bytes_of(written[1 + done]), done, file, joined) }
 
-    cells = @cells(example)
+    cells = row_of(at, file, joined)
     spec before = writer.pending_text()
     spec written = written + [cells]
     writer.write_row(cells)
@@ -119,21 +182,39 @@ pub fn Layout.to_csv(self, examples: [Example]) -> Text {
   writer.take_text()
 }
 
-// True if the text has a line for each label with no feature, in order, then one for each
-// warning, and then the counts.
-pub spec fn is_report_of(text: [u8], examples: [Example], noticed: [Warning]) -> Bool {
+// The report's lines about one label: one for each table that has no values for it, in order.
+spec fn lines_about(at: Int, events: [Label], joined: [Joined]) -> [u8] {
+  joined.flat_map(part => line_about(events[at], part.table, part.features[at]))
+}
+
+spec fn line_about(label: Label, table: Table, feature: Row?) -> [u8] {
+  if feature is none { table.prefix_bytes(": ") + missing_line(label).bytes } else { [] }
+}
+
+spec fn counts_of(part: Joined) -> [u8] {
+  part.table.prefix_bytes(": ")
+    + decimal_with_commas(part.features.size)
+    + (if part.features.size == 1 { " label: " } else { " labels: " })
+    + decimal_with_commas(part.features.count(feature => feature is not none))
+    + " found, "
+    + decimal_with_commas(part.features.count(feature => feature is none))
+    + " missing\n"
+}
+
+// True if the text has the lines about each label, in order, then one for each warning, and then
+// each table's counts.
+pub spec fn is_report_of(
+  text: [u8],
+  events: [Label],
+  joined: [Joined],
+  noticed: [Warning],
+) -> Bool {
   opaque
-  missing = examples.filter(example => example.feature is none)
-  total = decimal_with_commas(examples.size)
-    + if examples.size == 1 { " label: " } else { " labels: " }
-  text
-    == missing.flat_map(example => missing_line(example.label).bytes)
-      + noticed.flat_map(warning => warning.line().bytes)
-      + total
-      + decimal_with_commas(examples.size - missing.size)
-      + " found, "
-      + decimal_with_commas(missing.size)
-      + " missing\n"
+  (every part in joined { part.features.size == events.size })
+    and text
+      == range_list(0, events.size).flat_map(at => lines_about(at, events, joined))
+        + noticed.flat_map(warning => warning.line().bytes)
+        + joined.flat_map(part => counts_of(part))
 }
 
 fn missing_line(label: Label) -> Text {
@@ -144,29 +225,27 @@ fn missing_line(label: Label) -> Text {
   "line {label.line}: no feature for {entity} at or before {instants.format_utc(label.time)}\n"
 }
 
-pub fn report(examples: [Example], noticed: [Warning]) -> Text {
-  claim is_report_of(result, examples, noticed)
+fn counts_line(part: Joined) -> Text {
+  claim result.bytes == counts_of(part)
 
-  var text = "", missing = 0
-  for at, example in examples {
-    invariant missing == examples[..at].filter(done => done.feature is none).size
-    invariant text == examples[..at]
-      .filter(done => done.feature is none)
-      .flat_map(done => missing_line(done.label).bytes)
+  total = part.features.size.with_noun("label", "labels")
+  found = part.features.count(feature => feature is not none).with_commas()
+  missing = part.features.count(feature => feature is none).with_commas()
+  part.table.prefix(": ") + "{total}: {found} found, {missing} missing\n"
+}
 
-    if example.feature is not none { continue }
-    text.add(missing_line(example.label))
-    missing += 1
+pub fn report(events: [Label], joined: [Joined], noticed: [Warning]) -> Text {
+  proved require every part in joined { part.features.size == events.size }
+  claim is_report_of(result, events, joined, noticed)
+
+  var text = ""
+  for at, label in events {
+    for part in joined {
+      if part.features[at] is none { text.add(part.table.prefix(": ") + missing_line(label)) }
+    }
   }
 
-  spec missing_lines = text
-  for at, warning in noticed {
-    invariant text.bytes == missing_lines.bytes + noticed[..at].flat_map(done => done.line().bytes)
-
-    text.add(warning.line())
-  }
-
-  total = examples.size.with_noun("label", "labels")
-  found = examples.size - missing
-  text + "{total}: {found.with_commas()} found, {missing.with_commas()} missing\n"
+  for warning in noticed { text.add(warning.line()) }
+  for part in joined { text.add(counts_line(part)) }
+  text
 }

@@ -1,11 +1,24 @@
 import ./fakes { label, row }
 
-fn sample() -> List<Example> {
-  join.point_in_time([label("bob", 1), label("a,\"n\"", 7), label("c\ny", 0)], [row("a,\"n\"", 5)])
+fn sample() -> LabelFile {
+  events = [label("bob", 1), label("a,\"n\"", 7), label("c\ny", 0)]
+  LabelFile { columns: ["entity", "time"], labels: events, ends_in_line_feed: true }
+}
+
+// A table that has one row, for the sample's second label.
+fn part(name: Text?, feature_names: [Text]) -> Joined {
+  features = join.point_in_time(sample().labels, [row("a,\"n\"", 5)])
+  Joined { table: Table { name }, feature_names, features, snapshots: [] }
+}
+
+// A table that has one row, for the sample's first label.
+fn visits() -> Joined {
+  features = join.point_in_time(sample().labels, [Row { entity: "bob", time: 0, values: ["9"] }])
+  Joined { table: Table { name: "visits" }, feature_names: ["x"], features, snapshots: [] }
 }
 
 test "every label is written, and one with no feature is marked" {
-  expect Layout(["entity", "time"], ["x", "y"]).to_csv(sample()) == """
+  expect to_csv(sample(), [part(none, ["x", "y"])]) == """
     entity,time,feature_status,feature_time,x,y
     bob,1,missing,,,
     "a,""n""\",7,found,1970-01-01T00:00:00.000000005Z,"a,""n""@5",
@@ -16,23 +29,70 @@ test "every label is written, and one with no feature is marked" {
 }
 
 test "the report has one line for each label with no feature" {
-  expect report(sample(), []) == """
+  expect report(sample().labels, [part(none, ["x", "y"])], []) == """
     line 2: no feature for bob at or before 1970-01-01T00:00:00.000000001Z
     line 2: no feature for c\u{fffd}y at or before 1970-01-01T00:00:00Z
     3 labels: 1 found, 2 missing
 
     """
 
-  expect report([], []) == "0 labels: 0 found, 0 missing\n"
+  expect report([], [Joined { ..part(none, []), features: [] }], [])
+    == "0 labels: 0 found, 0 missing\n"
+}
+
+test "each table has its own columns, in the order given" {
+  expect to_csv(sample(), [visits(), part("a", ["x", "y"])]) == """
+    entity,time,visits__feature_status,visits__feature_time,visits__x,a__feature_status,a__feature_time,a__x,a__y
+    bob,1,found,1970-01-01T00:00:00Z,9,missing,,,
+    "a,""n""\",7,missing,,,found,1970-01-01T00:00:00.000000005Z,"a,""n""@5",
+    "c
+    y",0,missing,,,missing,,,
+
+    """
+}
+
+test "the report goes by label, and then by table" {
+  expect report(sample().labels, [visits(), part("a", ["x", "y"])], []) == """
+    a: line 2: no feature for bob at or before 1970-01-01T00:00:00.000000001Z
+    visits: line 2: no feature for a,"n" at or before 1970-01-01T00:00:00.000000007Z
+    visits: line 2: no feature for c\u{fffd}y at or before 1970-01-01T00:00:00Z
+    a: line 2: no feature for c\u{fffd}y at or before 1970-01-01T00:00:00Z
+    visits: 3 labels: 1 found, 2 missing
+    a: 3 labels: 1 found, 2 missing
+
+    """
+}
+
+fn header_only(columns: [Text], joined: [Joined]) -> Text {
+  file = LabelFile { columns, labels: [], ends_in_line_feed: true }
+  to_csv(file, joined.map(whole => Joined { ..whole, features: [] }))
 }
 
 test "a column name can't be used twice" {
-  expect Layout(["entity", "time", "x"], ["x"]) fails ColumnClash { name: "x" }
-  expect Layout(["entity", "time", "feature_time"], []) fails ColumnClash { name: "feature_time" }
-  expect Layout(["entity", "time"], ["feature_status"]) fails ColumnClash { name: "feature_status" }
+  expect header_only(["entity", "time", "x"], [part(none, ["x"])]) fails ColumnClash { name: "x" }
+  expect header_only(["entity", "time", "feature_time"], [part(none, [])]) fails ColumnClash {
+    name: "feature_time",
+  }
+
+  expect header_only(["entity", "time"], [part(none, ["feature_status"])]) fails ColumnClash {
+    name: "feature_status",
+  }
 }
 
-test "a row with too few or too many values is refused" {
-  expect Layout(["entity", "time"], ["x"]).to_csv(sample()) fails WrongWidth {}
-  expect Layout(["entity", "time"], ["x", "y", "z"]).to_csv(sample()) fails WrongWidth {}
+test "a table's prefix can make a clash, or avoid one" {
+  expect header_only(["time", "a__x"], [part("a", ["x"])]) fails ColumnClash { name: "a__x" }
+  expect header_only(["time"], [part("a", ["b__x"]), part("a__b", ["x"])]) fails ColumnClash {
+    name: "a__b__x",
+  }
+
+  expect header_only(["time", "feature_time", "x"], [part("a", ["x"])])
+    == "time,feature_time,x,a__feature_status,a__feature_time,a__x\n"
+}
+
+test "a row with too few or too many values is refused, with its table" {
+  names: List<Text> = each(["x"], ["x", "y", "z"])
+  expect to_csv(sample(), [part(none, names)]) fails WrongWidth { table: Table { name: none } }
+  expect to_csv(sample(), [visits(), part("a", names)]) fails WrongWidth {
+    table: Table { name: "a" },
+  }
 }

@@ -15,7 +15,7 @@ import ./labels { LabelFile }
 import ./promises
 import ./tables { Table }
 import ./training
-import ./warnings
+import ./warnings { Folder }
 
 // Builds a training file, in which each label has the latest features at or before its time.
 data Options {
@@ -60,13 +60,20 @@ claim before io.save(_, text, _) {
 // No row of it has a feature from after its label.
 claim before io.save(_, text, _) { promises.has_no_leak(text, Table {}) }
 
-// The report is about those same labels and tables, and the snapshot folder, and is printed once
-// the file is saved.
+// The report is about those same labels and tables, and what was in their folders once the training
+// file's text was ready. It's printed once the file is saved.
 claim before io.write_stdout(text) {
   io.save returned _ and any cli.read<Options>(_, _, _, _, _) returned options {
     any join_tables(_, _, file) returned joined {
       is_named_by(file, options)
-        and promises.is_report(text, file, joined, options.snapshots.path())
+        and training.to_csv returned _
+        and after training.to_csv(_, _) returned _ {
+          any list_folders(path, parts) returned folders {
+            path == options.snapshots.path()
+              and parts == joined
+              and promises.is_report(text, file, joined, folders)
+          }
+        }
     }
   }
 }
@@ -210,6 +217,23 @@ fn join_tables(folder: grants.Readable, chosen: [Table], file: LabelFile) -> Lis
   joined
 }
 
+fn list_folders(snapshot_folder: Path, joined: [Joined]) -> List<Folder> {
+  claim if succeeds { promises.are_folders_of(result, joined, snapshot_folder) }
+
+  var folders = List<Folder>()
+  for part in joined {
+    entries = io.list_names(part.table.folder(snapshot_folder))
+    folders.push(Folder { table: part.table, entries, snapshots: part.snapshots })
+  }
+
+  table_names = joined.filter_map(part => part.table.name)
+  if not table_names.is_empty() {
+    folders.push(Folder { table: Table {}, entries: io.list_names(snapshot_folder), table_names })
+  }
+
+  folders
+}
+
 fn run(options: Options) {
   check_output(options)
   file = read_labels(options)
@@ -220,8 +244,8 @@ fn run(options: Options) {
 
   proof promises.joins_never_leak(text, file, joined)
 
-  // The folder is listed this late so that an export which arrived during the run is named too.
-  noticed = warnings.for_inputs(file, io.list_names(options.snapshots.path()), joined[0].snapshots)
+  // The folders are listed this late so that an export which arrived during the run is named too.
+  noticed = warnings.for_inputs(file, list_folders(options.snapshots.path(), joined))
 
   // A link may have changed since the first check, which only saves the user a long wait.
   check_output(options)

@@ -10,7 +10,7 @@ import ./join { Joined }
 import ./labels { Label, LabelFile }
 import ./tables { Table }
 import ./training
-import ./warnings { Warning }
+import ./warnings { Folder }
 
 // True if the server was asked about the label, and `feature` is the latest qualifying row in all
 // of its responses, or is none because they have no such row.
@@ -36,27 +36,34 @@ pub spec fn is_join_of(part: Joined, table: Table, file: LabelFile) -> Bool {
     and every at, label in file.labels { is_latest_served(part.features[at], label) }
 }
 
-// True if these are the warnings for the labels, for the snapshots that the server says it read,
-// and for what was in the folder once the training file's text was ready.
-pub spec fn are_warnings_for(
-  noticed: [Warning],
-  file: LabelFile,
-  joined: [Joined],
-  folder: Path,
-) -> Bool {
-  training.to_csv returned _ and after training.to_csv(_, _) returned _ {
-    any io.list_names(listed) returned entries {
-      listed == folder and every part in joined {
-        warnings.are_for_inputs(noticed, file, entries, part.snapshots)
-      }
-    }
-  }
+spec fn was_listed(path: Path, entries: [Text]) -> Bool {
+  any io.list_names(listed) returned names { listed == path and names == entries }
 }
 
-// True if `text` is the right report for these labels and tables, and this snapshot folder.
-pub spec fn is_report(text: [u8], file: LabelFile, joined: [Joined], folder: Path) -> Bool {
-  any warnings.for_inputs(_, _, _) returned noticed {
-    are_warnings_for(noticed, file, joined, folder)
+// True if these are the tables' folders, each with the snapshots that the server says it read
+// there. If the tables have names, the snapshot folder comes last, and only they count as read in
+// it.
+pub spec fn are_folders_of(folders: [Folder], joined: [Joined], snapshot_folder: Path) -> Bool {
+  names = joined.filter_map(part => part.table.name)
+  folders.size == joined.size + (if names.size > 0 { 1 } else { 0 })
+    and (every at, part in joined {
+      folders[at].table == part.table
+        and was_listed(part.table.folder(snapshot_folder), folders[at].entries)
+        and folders[at].snapshots == part.snapshots
+        and folders[at].table_names.size == 0
+    })
+    and every top in folders[joined.size..] {
+      top.table.name is none
+        and was_listed(snapshot_folder, top.entries)
+        and top.snapshots.size == 0
+        and top.table_names == names
+    }
+}
+
+// True if `text` is the right report for these labels, tables and folders.
+pub spec fn is_report(text: [u8], file: LabelFile, joined: [Joined], folders: [Folder]) -> Bool {
+  any warnings.for_inputs(_, _) returned noticed {
+    warnings.are_for_inputs(noticed, file, folders)
       and training.is_report_of(text, file.labels, joined, noticed)
   }
 }

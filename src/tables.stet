@@ -13,3 +13,7 @@ pub fn Table.prefix(self, separator: Str) -> Text {
 
   if @name is some(name) { name + separator } else { "" }
 }
+
+pub fn Table.folder(self, snapshot_folder: Path) -> Path {
+  if @name is some(name) { "{snapshot_folder}/{name}" } else { snapshot_folder }
+}

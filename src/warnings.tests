@@ -1,0 +1,38 @@
+fn lines_for(folders: [Folder]) -> Text {
+  file = LabelFile { columns: [], labels: [], ends_in_line_feed: true }
+  for_inputs(file, folders).map(warning => warning.line()).join("")
+}
+
+fn snapshot(name: Str, ends_in_line_feed: Bool) -> Snapshot {
+  Snapshot { name: copy name.bytes, ends_in_line_feed }
+}
+
+test "several folders' warnings go together, in the order of their whole names" {
+  visits = Folder {
+    table: Table { name: "visits" },
+    entries: [".tmp.csv", "a.csv", "b.csv"],
+    snapshots: [snapshot("a.csv", false)],
+  }
+
+  orders = Folder {
+    table: Table { name: "orders" },
+    entries: ["a.csv", "b.csv", "visits"],
+    snapshots: [snapshot("a.csv", true), snapshot("b.csv", true)],
+  }
+
+  top = Folder {
+    table: Table {},
+    entries: [".git", "a.csv", "orders", "orders-2", "orders2", "visits"],
+    table_names: ["visits", "orders"],
+  }
+
+  expect lines_for([visits, orders, top]) == """
+    warning: a.csv is in the snapshot folder, but wasn't read
+    warning: orders-2 is in the snapshot folder, but wasn't read
+    warning: orders/visits is in the snapshot folder, but wasn't read
+    warning: orders2 is in the snapshot folder, but wasn't read
+    warning: visits/a.csv has no final line break, so it may be cut short
+    warning: visits/b.csv is in the snapshot folder, but wasn't read
+
+    """
+}

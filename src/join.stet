@@ -11,6 +11,17 @@ pub data Joined {
   snapshots: List<Snapshot>,
 }
 
+pub spec fn fits(feature: Row?, width: Int) -> Bool {
+  if feature is some(row) { row.values.size == width } else { true }
+}
+
+// False if a row that a label needs doesn't have one value for each feature.
+pub fn Joined.has_right_widths(self) -> Bool {
+  claim result == every feature in @features { fits(feature, @feature_names.size) }
+
+  not @features.any(feature => feature is some(row) and row.values.size != @feature_names.size)
+}
+
 spec fn qualifies(row: Row, label: Label) -> Bool {
   row.entity == label.entity and row.time <= label.time
 }

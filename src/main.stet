@@ -1,4 +1,4 @@
-// bridge --snapshots FOLDER --labels FILE --out FILE
+// bridge --snapshots FOLDER --labels FILE --out FILE [--table NAME]...
 //
 // Joins labeled events to the features that the Python server had for them at the time.
 import cli
@@ -19,12 +19,15 @@ import ./warnings { Folder }
 
 // Builds a training file, in which each label has the latest features at or before its time.
 data Options {
-  snapshots: cli.File,  // the folder of feature snapshots
-  labels: cli.File,     // the labeled events, as CSV
-  out: cli.File,        // where to save the training file
+  snapshots: cli.File,             // the folder of feature snapshots
+  labels: cli.File,                // the labeled events, as CSV
+  out: cli.File,                   // where to save the training file
+  table_names: List<tables.Name>,  // a subfolder to join as a table, in place of the folder itself
 }
 
-Options is cli.Cli { snapshots as "--snapshots FOLDER" }
+Options is cli.Cli {
+  snapshots as "--snapshots FOLDER", table_names as "--table NAME"
+}
 
 const standard_output: Path = "/dev/stdout"
 
@@ -40,32 +43,32 @@ claim before io.save(_, _, _) { join_table never failed }
 // A crash in Python is a panic in its caller, so only the function that catches those may call it.
 claim never uses Features except [fetch_rows]
 
-// True if this is the labels file that the command line names.
-spec fn is_named_by(file: LabelFile, options: Options) -> Bool {
-  any io.read_text(from, _) returned labels_text {
-    from == options.labels.path() and labels.is_read_from(file, labels_text)
-  }
+// True if these are the labels and the tables that the command line names.
+spec fn are_inputs_of(file: LabelFile, chosen: [Table], options: Options) -> Bool {
+  tables.are_chosen_by(chosen, options.table_names)
+    and any io.read_text(from, _) returned labels_text {
+      from == options.labels.path() and labels.is_read_from(file, labels_text)
+    }
 }
 
-// What's saved is the training file for the labels and tables that the command line names. The
-// claims on join_tables and join_table say what each table holds.
+// What's saved is the training file for those, and no row of it has a feature from after its label.
+// The claims on join_tables and join_table say what each table holds.
 claim before io.save(_, text, _) {
   any cli.read<Options>(_, _, _, _, _) returned options {
-    any join_tables(_, _, file) returned joined {
-      is_named_by(file, options) and training.is_file_of(text, file, joined)
+    any join_tables(_, chosen, file) returned joined {
+      are_inputs_of(file, chosen, options)
+        and training.is_file_of(text, file, joined)
+        and every table in chosen { promises.has_no_leak(text, table) }
     }
   }
 }
-
-// No row of it has a feature from after its label.
-claim before io.save(_, text, _) { promises.has_no_leak(text, Table {}) }
 
 // The report is about those same labels and tables, and what was in their folders once the training
 // file's text was ready. It's printed once the file is saved.
 claim before io.write_stdout(text) {
   io.save returned _ and any cli.read<Options>(_, _, _, _, _) returned options {
-    any join_tables(_, _, file) returned joined {
-      is_named_by(file, options)
+    any join_tables(_, chosen, file) returned joined {
+      are_inputs_of(file, chosen, options)
         and training.to_csv returned _
         and after training.to_csv(_, _) returned _ {
           any list_folders(path, parts) returned folders {
@@ -196,10 +199,17 @@ fn join_table(folder: grants.Readable, table: Table, file: LabelFile) -> Joined 
     history.fetch returned _ and promises.is_join_of(result, table, file)
   }
 
-  claim if succeeds { join.is_safe(result.features, file.labels) }
+  claim if succeeds {
+    join.is_safe(result.features, file.labels) and result.has_right_widths()
+  }
 
   Fetched { feature_names, rows, snapshots } = fetch_rows(folder, table, file)
-  Joined { table, feature_names, features: join.point_in_time(file.labels, rows), snapshots }
+  part = Joined { table, feature_names, features: join.point_in_time(file.labels, rows), snapshots }
+  if not part.has_right_widths() {
+    fail Failure.rejected(table, "a row doesn't have one value for each feature")
+  }
+
+  part
 }
 
 // The tables take turns, so only one table's rows are in memory at a time.
@@ -208,6 +218,7 @@ fn join_tables(folder: grants.Readable, chosen: [Table], file: LabelFile) -> Lis
     result.size == chosen.size and every at, part in result {
       join_table(_, chosen[at], file) returned part
         and part.table == chosen[at]
+        and part.has_right_widths()
         and join.is_safe(part.features, file.labels)
     }
   }
@@ -235,13 +246,11 @@ fn list_folders(snapshot_folder: Path, joined: [Joined]) -> List<Folder> {
 }
 
 fn run(options: Options) {
+  chosen = tables.choose(options.table_names)
   check_output(options)
   file = read_labels(options)
-  joined = join_tables(grants.readable(options.snapshots.path()), [Table {}], file)
-  text = training.to_csv(file, joined) catch training.WrongWidth(wrong) {
-    fail Failure.rejected(wrong.table, "a row doesn't have one value for each feature")
-  }
-
+  joined = join_tables(grants.readable(options.snapshots.path()), chosen, file)
+  text = training.to_csv(file, joined)
   proof promises.joins_never_leak(text, file, joined)
 
   // The folders are listed this late so that an export which arrived during the run is named too.
@@ -267,6 +276,7 @@ fn main() -> u8 {
   options = cli.read<Options>("bridge") catch e { return cli.report(e) }
   run(options) catch e {
     return match e {
+      tables.BadOptions(bad) => report_error(2, "{bad.message} (see --help)")
       io.Error(error) => report_error(1, error.unquoted())
       training.ColumnClash(clash) => {
         // A LogLine quotes a name that's empty or isn't a plain word.

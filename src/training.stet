@@ -10,9 +10,6 @@ import ./warnings { Warning }
 
 pub data ColumnClash { name: Text }
 
-// The server sent a row that doesn't have one value for each of this table's features.
-pub data WrongWidth { table: Table }
-
 pub spec fn are_distinct(names: [List<u8>]) -> Bool {
   every later in 0..names.size {
     every earlier in 0..later { names[earlier] != names[later] }
@@ -87,25 +84,21 @@ pub spec fn shows(cells: [List<u8>], start: Int, width: Int, feature: Row?) -> B
   }
 }
 
-spec fn is_misfit(feature: Row?, width: Int) -> Bool {
-  feature is some(row) and row.values.size != width
-}
-
-fn cells_of(feature: Row?, table: Table, width: Size) -> List<Text> {
-  claim fails == is_misfit(feature, width)
-  claim if succeeds {
-    result.size == 2 + width and shows(bytes_of(result), 0, width, feature)
-  }
+fn cells_of(feature: Row?, width: Size) -> List<Text> {
+  proved require join.fits(feature, width)
+  claim result.size == 2 + width and shows(bytes_of(result), 0, width, feature)
 
   row = feature else return ["missing", ""] + List.filled(width, "")
-  if row.values.size != width { fail WrongWidth { table } }
   ["found", instants.format_utc(row.time)] + row.values
 }
 
-// True if each label has a cell for each of the file's columns, and an item in each table.
+// True if each label has a cell for each of the file's columns, and an item that fits in each
+// table.
 pub spec fn are_aligned(file: LabelFile, joined: [Joined]) -> Bool {
-  (every label in file.labels { label.cells.size == file.columns.size })
-    and every part in joined { part.features.size == file.labels.size }
+  (every label in file.labels { label.cells.size == file.columns.size }) and every part in joined {
+    part.features.size == file.labels.size
+      and every feature in part.features { join.fits(feature, part.feature_names.size) }
+  }
 }
 
 // True if there's a cell under each name of the header: the label's own, and then what each table
@@ -120,12 +113,11 @@ pub spec fn is_row_of(cells: [List<u8>], at: Int, file: LabelFile, joined: [Join
 
 fn row_of(at: Size, file: LabelFile, joined: [Joined]) -> List<Text> {
   proved require are_aligned(file, joined) and at < file.labels.size
-  claim fails == any part in joined { is_misfit(part.features[at], part.feature_names.size) }
-  claim if succeeds { is_row_of(bytes_of(result), at, file, joined) }
+  claim is_row_of(bytes_of(result), at, file, joined)
 
   var cells = file.labels[at].cells
   for part in joined {
-    cells.append(cells_of(part.features[at], part.table, part.feature_names.size))
+    cells.append(cells_of(part.features[at], part.feature_names.size))
   }
 
   cells
@@ -145,10 +137,9 @@ pub spec fn is_file_of(text: [u8], file: LabelFile, joined: [Joined]) -> Bool {
 
 pub fn to_csv(file: LabelFile, joined: [Joined]) -> Text {
   proved require are_aligned(file, joined) and file.columns.size > 0
-  claim fails
-    == (check_distinct failed _ or any part in joined {
-      any feature in part.features { is_misfit(feature, part.feature_names.size) }
-    })
+  claim if fails {
+    any header_of(_, _) returned names { not are_distinct(bytes_of(names)) }
+  }
 
   claim if succeeds { is_file_of(result, file, joined) }
 

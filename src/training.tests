@@ -89,10 +89,8 @@ test "a table's prefix can make a clash, or avoid one" {
     == "time,feature_time,x,a__feature_status,a__feature_time,a__x\n"
 }
 
-test "a row with too few or too many values is refused, with its table" {
-  names: List<Text> = each(["x"], ["x", "y", "z"])
-  expect to_csv(sample(), [part(none, names)]) fails WrongWidth { table: Table { name: none } }
-  expect to_csv(sample(), [visits(), part("a", names)]) fails WrongWidth {
-    table: Table { name: "a" },
-  }
+test "a row with too few or too many values is noticed" {
+  expect not part(none, ["x"]).has_right_widths()
+  expect part(none, ["x", "y"]).has_right_widths()
+  expect not part(none, ["x", "y", "z"]).has_right_widths()
 }

@@ -22,18 +22,18 @@ pathlib.Path("labels.csv").write_text("entity,time\nann,2026-03-02T00:00:00Z\nbo
 training = pathlib.Path("training.csv")
 
 
-def expect_patched(patch, exit_code, message):
+def expect_patched(patch, exit_code, message, options=()):
     """Runs the bridge with `patch` added to the module, and returns what went to standard error."""
     module.write_text(f"{original}\n{patch}")
     training.write_text("old")
-    command = [copy, "--snapshots", "snapshots", "--labels", "labels.csv", "--out", training]
+    command = [copy, "--snapshots", "snapshots", "--labels", "labels.csv", "--out", training, *options]
     result = subprocess.run(command, capture_output=True, text=True)
     assert result.returncode == exit_code and message in result.stdout + result.stderr, (patch, result)
-    assert (training.read_text() == "old") == (exit_code != 0), patch
+    assert (training.read_text() == "old") == (result.stdout == "") == (exit_code != 0), patch
     return result.stderr
 
 
-def expect(answer, exit_code, message):
+def expect(answer, exit_code, message, options=()):
     """Runs the bridge with a server that returns `answer`, in which `honest` gives the right rows.
 
     The answer can also use `number`, which counts the requests from 1. Returns how many were made.
@@ -48,7 +48,7 @@ def expect(answer, exit_code, message):
         f"    return {answer}\n"
         "FeatureServer.rows_as_of = faulty\n"
     )
-    return expect_patched(patch, exit_code, message).count("[request]")
+    return expect_patched(patch, exit_code, message, options).count("[request]")
 
 
 expect("honest()", 0, "2 labels: 2 found, 0 missing")
@@ -105,6 +105,26 @@ for family, kind, address, attempt in [
         call = f"socket.socket({family:d}, {kind:d}).{attempt.format(listener.getsockname())}"
         expect(call, 1, "PermissionError")
         assert not select.select([listener], [], [], 0)[0], f"{call} got through"
+
+# Each of these tables takes one request. The one with the fault is named, and no later one is asked.
+TABLES = ["orders", "visits", "refunds"]
+OPTIONS = [f"--table={table}" for table in TABLES]
+for table in TABLES:
+    os.mkdir(f"snapshots/{table}")
+    shutil.copy("snapshots/1.csv", f"snapshots/{table}")
+assert expect("honest()", 0, "refunds: 2 labels: 2 found", OPTIONS) == 3
+
+for bad, table in enumerate(TABLES, start=1):
+    for fault, exit_code, message in [
+        ("honest({entity: time + 1 for entity, time in requests.items()})", 3, BROKEN_RULE),
+        ("honest()[::-1]", 3, BROKEN_RULE),
+        ("[('ann', -10**30, ['x'])]", 3, "rejected: it can't be read as rows"),
+        ("[('ann', 1, [])]", 3, "rejected: a row doesn't have one value for each feature"),
+        ("os._exit(0)", 1, "fetching the features stopped"),
+        ("open('labels.csv')", 1, "fetching the features stopped"),
+    ]:
+        message = f"bridge: {table}: " + "the feature server's response was " * (exit_code == 3) + message
+        assert expect(f"{fault} if number == {bad} else honest()", exit_code, message, OPTIONS) == bad, (fault, bad)
 
 # These labels take three requests. A fault in any response ends the run, and no request follows it.
 entities = [f"e{number:04}" for number in range(2_500)]

@@ -1,0 +1,151 @@
+#!/usr/bin/env python3
+"""Runs the built program on a snapshot folder that has several tables, and checks all that it writes."""
+import os
+import pathlib
+import subprocess
+import tempfile
+import unittest
+
+PROGRAM, HOME = os.environ["PROGRAM"], os.getcwd()
+ORDERS = "entity,time,n\nann,2026-03-01T00:00:00Z,3\nann,2026-03-08T00:00:00Z,4\nbob,2026-03-01T00:00:00Z,1\n"
+VISITS = "entity,time,n\nann,2026-03-09T23:00:00Z,2\nbob,2026-03-09T00:00:00Z,7\nbob,2026-03-10T00:00:00Z,8\n"
+LABELS = "entity,time\nann,2026-03-10T00:00:00Z\nbob,2026-03-10T00:00:00Z\n"
+
+
+def write(files):
+    for path, text in files.items():
+        pathlib.Path(path).parent.mkdir(parents=True, exist_ok=True)
+        pathlib.Path(path).write_text(text)
+
+
+def start_with(files):
+    """Moves to a new folder that holds just these files."""
+    os.chdir(tempfile.mkdtemp(dir=HOME))
+    write(files)
+
+
+def bridge(options, labels="l.csv", out="o.csv"):
+    command = [PROGRAM, "--snapshots", "s", "--labels", labels, "--out", out, *options.split()]
+    result = subprocess.run(command, capture_output=True, text=True, timeout=60)
+    return result.returncode, result.stdout, result.stderr
+
+
+class Case(unittest.TestCase):
+    def setUp(self):
+        start_with({"s/orders/a.csv": ORDERS, "s/visits/a.csv": VISITS, "l.csv": LABELS})
+
+    def assert_report(self, options, *lines):
+        self.assertEqual(bridge(options), (0, "".join(f"{line}\n" for line in lines), ""))
+
+    def assert_saved(self, *lines):
+        self.assertEqual(pathlib.Path("o.csv").read_text(), "".join(f"{line}\n" for line in lines))
+
+    def assert_refused(self, options, exit_code, message):
+        with self.subTest(options):
+            self.assertEqual(bridge(options), (exit_code, "", f"bridge: {message}\n"))
+            self.assertFalse(os.path.exists("o.csv"))
+
+
+class Tables(Case):
+    def test_the_folders_warnings_go_together(self):
+        write({
+            "s/orders/old.csv.gz": "compressed",
+            "s/orders/.tmp.csv": "half a",
+            "s/orders/parts/p.csv": ORDERS,
+            "s/orders-2025/a.csv": ORDERS,
+            "s/top.csv": "not read",
+            "s/.git/x": "",
+            "s/visits/a.csv": VISITS.rstrip(),
+            "l.csv": "entity,time\nann,2026-03-10T00:00:00Z",
+        })
+        self.assert_report(
+            "--table visits --table orders",
+            "warning: the labels file has no final line break, so it may be cut short",
+            "warning: orders-2025 is in the snapshot folder, but wasn't read",
+            "warning: orders/old.csv.gz is in the snapshot folder, but wasn't read",
+            "warning: orders/parts is in the snapshot folder, but wasn't read",
+            "warning: top.csv is in the snapshot folder, but wasn't read",
+            "warning: visits/a.csv has no final line break, so it may be cut short",
+            "visits: 1 label: 1 found, 0 missing",
+            "orders: 1 label: 1 found, 0 missing",
+        )
+        self.assert_saved(
+            "entity,time,visits__feature_status,visits__feature_time,visits__n,orders__feature_status,orders__feature_time,orders__n",
+            "ann,2026-03-10T00:00:00Z,found,2026-03-09T23:00:00Z,2,found,2026-03-08T00:00:00Z,4",
+        )
+
+    def test_a_second_run_can_add_a_table_to_the_first_one_s_output(self):
+        self.assertEqual(bridge("--table orders", out="first.csv")[0], 0)
+        self.assertEqual(bridge("--table visits", labels="first.csv", out="second.csv")[0], 0)
+        self.assertEqual(bridge("--table orders --table visits")[0], 0)
+        self.assert_saved(*pathlib.Path("second.csv").read_text().splitlines())
+
+    def test_a_table_can_be_a_link_inside_the_snapshot_folder(self):
+        os.symlink("orders", "s/-near")
+        os.symlink(os.path.realpath("s/visits"), "s/far")
+        write({"s/visits/notes.txt": ""})
+        self.assert_report(
+            "--table=-near --table far",
+            "warning: far/notes.txt is in the snapshot folder, but wasn't read",
+            "warning: orders is in the snapshot folder, but wasn't read",
+            "warning: visits is in the snapshot folder, but wasn't read",
+            "-near: 2 labels: 2 found, 0 missing",
+            "far: 2 labels: 2 found, 0 missing",
+        )
+
+
+class BadTables(Case):
+    def test_a_bad_name_or_a_repeat(self):
+        write({"private/a.csv": ORDERS})
+        for option in ["--table ../private", "--table=", "--table .", "--table orders/", "--table é"]:
+            self.assert_refused(option, 2, "--table: a name has only ASCII letters, digits, _ and - (see --help)")
+        self.assert_refused("--table a --table orders --table a", 2, "--table a was given twice (see --help)")
+
+    def test_a_table_that_cannot_be_read_is_named(self):
+        write({"s/file": ORDERS, "s/empty/.a.csv": ORDERS, "s/bad/a.csv": "entity,time\nann\n"})
+        os.mkfifo("s/pipe")
+        os.symlink("nothing", "s/broken")
+        os.symlink("loop", "s/loop")
+        for table, message in [
+            ("refunds", "s/refunds: No such file or directory"),
+            ("broken", "s/broken: No such file or directory"),
+            ("loop", "s/loop: Too many levels of symbolic links"),
+            ("file", "s/file: Not a directory"),
+            ("pipe", "s/pipe: Not a directory"),
+            ("empty", "s/empty: there are no .csv files in it"),
+            ("bad", "s/bad/a.csv: line 2: expected 2 cells, but found 1"),
+        ]:
+            self.assert_refused(f"--table orders --table {table}", 1, f"{table}: {message}")
+
+    def test_a_link_that_leads_out_of_the_snapshot_folder(self):
+        write({"s2/a.csv": ORDERS})
+
+        # The sandbox lets the module read /usr, so it wouldn't stop the last one.
+        for target in ["../s2", os.path.abspath("s2"), "..", "../nothing", "/usr"]:
+            os.symlink(target, "s/out")
+            self.assert_refused("--table orders --table out", 1, "out: s/out: it's a link that leads out of the folder")
+            os.remove("s/out")
+
+    def test_a_link_that_leaves_the_snapshot_folder_and_comes_back(self):
+        os.symlink("../s/orders", "s/back")
+        exit_code, report, errors = bridge("--table back")
+        self.assertEqual((exit_code, report, os.path.exists("o.csv")), (1, "", False))
+        self.assertIn("bridge: s/back: access is denied\n", errors)  # The runtime says why on another line.
+
+    def test_a_snapshot_that_is_a_link_to_another_table(self):
+        os.symlink("../visits/a.csv", "s/orders/b.csv")
+        self.assert_refused("--table orders", 1, "orders: s/orders/b.csv: it's a link that leads out of the folder")
+
+    def test_two_columns_with_one_name(self):
+        write({"s/a/1.csv": "entity,time,b__n\n", "s/a__b/1.csv": "entity,time,n\n"})
+        self.assert_refused("--table a --table a__b", 1, "the training file would have two columns named a__b__n")
+
+        write({"l.csv": "entity,time,visits__n\nann,2026-03-10T00:00:00Z,1\n"})
+        self.assert_refused("--table orders --table visits", 1, "the training file would have two columns named visits__n")
+
+    def test_the_output_cannot_be_in_a_table(self):
+        refusal = (1, "", "bridge: --out is inside the snapshot folder\n")
+        self.assertEqual(bridge("--table orders", out="s/orders/a.csv"), refusal)
+
+
+unittest.main()

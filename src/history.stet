@@ -1,5 +1,6 @@
 // Asks the server for the rows that the labels may need. Each entity is requested once, as of its
-// last label, so a row crosses from Python once however many labels use it.
+// last label, so a row crosses from Python once however many labels use it. A table's delay is
+// left to the join, since a time that far back might not be an Instant.
 import ./features { Features, Requests, Row, Server, ordered }
 import ./labels { Label }
 

@@ -1,9 +1,10 @@
 import ./fakes { label, row }
 import ./instants { Instant }
+import ./spans
 
-fn feature_for(entity: Str, time: Instant) -> Row? {
+fn feature_for(entity: Str, time: Instant, table: Table = Table {}) -> Row? {
   rows = [row("ann", 10), row("ann", 20), row("cy", 5)]
-  point_in_time([label(entity, time)], rows)[0]
+  point_in_time([label(entity, time)], rows, table)[0]
 }
 
 test "a label gets the latest row at or before its time" {
@@ -21,7 +22,22 @@ test "a label doesn't get a later row, or a neighbor's" {
 
 test "labels keep their order and their repeats, even with no rows" {
   events = [label("bob", 2), label("ann", 1), label("bob", 2)]
-  expect point_in_time(events, []) == [none, none, none]
-  expect point_in_time(events, [row("ann", 0), row("bob", 0)])
+  expect point_in_time(events, [], Table {}) == [none, none, none]
+  expect point_in_time(events, [row("ann", 0), row("bob", 0)], Table {})
     == [row("bob", 0), row("ann", 0), row("bob", 0)]
+}
+
+test "a row is known from its stamp plus the delay" {
+  table = Table { delay: 3 }
+  expect feature_for("ann", 12, table) is none
+  expect feature_for("ann", each(13, 22), table) == row("ann", 10)
+  expect feature_for("ann", 23, table) == row("ann", 20)
+  expect feature_for("cy", 7, table) is none
+}
+
+test "the longest delay can reach back past the first instant" {
+  first = instants.parse("0000-01-01T00:00:00Z") else panic("that's a time")
+  table = Table { delay: spans.parse("999999d") else panic("that's a span") }
+  events = [label("ann", first), label("ann", first + table.delay)]
+  expect point_in_time(events, [row("ann", first)], table) == [none, row("ann", first)]
 }

@@ -1,4 +1,4 @@
-// bridge --snapshots FOLDER --labels FILE --out FILE [--table NAME]...
+// bridge --snapshots FOLDER --labels FILE --out FILE [--table NAME]... [--delay [NAME=]SPAN]...
 //
 // Joins labeled events to the features that the Python server had for them at the time.
 import cli
@@ -23,10 +23,13 @@ data Options {
   labels: cli.File,                // the labeled events, as CSV
   out: cli.File,                   // where to save the training file
   table_names: List<tables.Name>,  // a subfolder to join as a table, in place of the folder itself
+  delays: List<Text>,              // how long after its stamp a row is known, such as 6h
 }
 
 Options is cli.Cli {
-  snapshots as "--snapshots FOLDER", table_names as "--table NAME"
+  snapshots as "--snapshots FOLDER"
+  table_names as "--table NAME"
+  delays as "--delay [NAME=]SPAN"
 }
 
 const standard_output: Path = "/dev/stdout"
@@ -45,14 +48,14 @@ claim never uses Features except [fetch_rows]
 
 // True if these are the labels and the tables that the command line names.
 spec fn are_inputs_of(file: LabelFile, chosen: [Table], options: Options) -> Bool {
-  tables.are_chosen_by(chosen, options.table_names)
+  tables.are_chosen_by(chosen, options.table_names, options.delays)
     and any io.read_text(from, _) returned labels_text {
       from == options.labels.path() and labels.is_read_from(file, labels_text)
     }
 }
 
-// What's saved is the training file for those, and no row of it has a feature from after its label.
-// The claims on join_tables and join_table say what each table holds.
+// What's saved is the training file for those, and no row of it has a feature that wasn't yet
+// known. The claims on join_tables and join_table say what each table holds.
 claim before io.save(_, text, _) {
   any cli.read<Options>(_, _, _, _, _) returned options {
     any join_tables(_, chosen, file) returned joined {
@@ -200,11 +203,17 @@ fn join_table(folder: grants.Readable, table: Table, file: LabelFile) -> Joined 
   }
 
   claim if succeeds {
-    join.is_safe(result.features, file.labels) and result.has_right_widths()
+    join.is_safe(result.features, file.labels, table) and result.has_right_widths()
   }
 
   Fetched { feature_names, rows, snapshots } = fetch_rows(folder, table, file)
-  part = Joined { table, feature_names, features: join.point_in_time(file.labels, rows), snapshots }
+  part = Joined {
+    table,
+    feature_names,
+    features: join.point_in_time(file.labels, rows, table),
+    snapshots,
+  }
+
   if not part.has_right_widths() {
     fail Failure.rejected(table, "a row doesn't have one value for each feature")
   }
@@ -219,7 +228,7 @@ fn join_tables(folder: grants.Readable, chosen: [Table], file: LabelFile) -> Lis
       join_table(_, chosen[at], file) returned part
         and part.table == chosen[at]
         and part.has_right_widths()
-        and join.is_safe(part.features, file.labels)
+        and join.is_safe(part.features, file.labels, part.table)
     }
   }
 
@@ -246,7 +255,7 @@ fn list_folders(snapshot_folder: Path, joined: [Joined]) -> List<Folder> {
 }
 
 fn run(options: Options) {
-  chosen = tables.choose(options.table_names)
+  chosen = tables.choose(options.table_names, options.delays)
   check_output(options)
   file = read_labels(options)
   joined = join_tables(grants.readable(options.snapshots.path()), chosen, file)

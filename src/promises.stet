@@ -14,9 +14,9 @@ import ./warnings { Folder }
 
 // True if the server was asked about the label, and `feature` is the latest qualifying row in all
 // of its responses, or is none because they have no such row.
-spec fn is_latest_served(feature: Row?, label: Label) -> Bool {
+spec fn is_latest_served(feature: Row?, label: Label, table: Table) -> Bool {
   history.was_asked_about(label) and any history.fetch(_, _, _) returned rows {
-    history.are_all_served(rows) and join.is_latest(feature, label, rows)
+    history.are_all_served(rows) and join.is_latest(feature, label, rows, table)
   }
 }
 
@@ -33,7 +33,7 @@ pub spec fn is_join_of(part: Joined, table: Table, file: LabelFile) -> Bool {
     and Features.feature_names returned part.feature_names
     and Features.snapshots returned part.snapshots
     and part.features.size == file.labels.size
-    and every at, label in file.labels { is_latest_served(part.features[at], label) }
+    and every at, label in file.labels { is_latest_served(part.features[at], label, table) }
 }
 
 spec fn was_listed(path: Path, entries: [Text]) -> Bool {
@@ -68,12 +68,12 @@ pub spec fn is_report(text: [u8], file: LabelFile, joined: [Joined], folders: [F
   }
 }
 
-// True if the row's `feature_time` is empty, or is a time that's no later than its `time`.
-spec fn is_known_in_time(feature_time: [u8], label_time: [u8]) -> Bool {
+// True if the row's `feature_time` is empty, or is at least the table's delay before its `time`.
+spec fn is_known_in_time(feature_time: [u8], label_time: [u8], table: Table) -> Bool {
   feature_time == ""
     or (time.parsed_timestamp(feature_time) is some((seconds, nanos, _))
       and time.parsed_timestamp(label_time) is some((label_seconds, label_nanos, _))
-      and (seconds - label_seconds) * 1_000_000_000 + nanos <= label_nanos)
+      and (seconds - label_seconds) * 1_000_000_000 + nanos + table.delay <= label_nanos)
 }
 
 // The harm that must never happen, as someone who has only the file would look for it: by the names
@@ -85,7 +85,7 @@ pub spec fn has_no_leak(text: [u8], table: Table) -> Bool {
     and rows[0].find("time") is some(time_column)
     and rows[0].find(table.prefix_bytes("__") + "feature_time") is some(stamp_column)
     and every row in rows[1..] {
-      row.size == rows[0].size and is_known_in_time(row[stamp_column], row[time_column])
+      row.size == rows[0].size and is_known_in_time(row[stamp_column], row[time_column], table)
     }
 }
 
@@ -94,6 +94,6 @@ pub proof fn joins_never_leak(text: [u8], file: LabelFile, joined: [Joined]) {
   require training.is_file_of(text, file, joined),
     file.columns.has("time"),
     every label in file.labels { labels.matches_cells(label, file.columns) },
-    every part in joined { join.is_safe(part.features, file.labels) }
+    every part in joined { join.is_safe(part.features, file.labels, part.table) }
   claim every part in joined { has_no_leak(text, part.table) }
 }

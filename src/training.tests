@@ -7,13 +7,14 @@ fn sample() -> LabelFile {
 
 // A table that has one row, for the sample's second label.
 fn part(name: Text?, feature_names: [Text]) -> Joined {
-  features = join.point_in_time(sample().labels, [row("a,\"n\"", 5)])
+  features = join.point_in_time(sample().labels, [row("a,\"n\"", 5)], Table {})
   Joined { table: Table { name }, feature_names, features, snapshots: [] }
 }
 
 // A table that has one row, for the sample's first label.
 fn visits() -> Joined {
-  features = join.point_in_time(sample().labels, [Row { entity: "bob", time: 0, values: ["9"] }])
+  features =
+    join.point_in_time(sample().labels, [Row { entity: "bob", time: 0, values: ["9"] }], Table {})
   Joined { table: Table { name: "visits" }, feature_names: ["x"], features, snapshots: [] }
 }
 

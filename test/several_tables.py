@@ -94,6 +94,37 @@ class Tables(Case):
         )
 
 
+class Schedules(Case):
+    def test_a_delay_holds_back_only_its_own_table(self):
+        self.assert_report(
+            "--table orders --table visits --delay visits=6h",
+            "visits: line 2: no feature for ann at or before 2026-03-10T00:00:00Z",
+            "orders: 2 labels: 2 found, 0 missing",
+            "visits: 2 labels: 1 found, 1 missing",
+        )
+        self.assert_saved(
+            "entity,time,orders__feature_status,orders__feature_time,orders__n,visits__feature_status,visits__feature_time,visits__n",
+            "ann,2026-03-10T00:00:00Z,found,2026-03-08T00:00:00Z,4,missing,,",
+            "bob,2026-03-10T00:00:00Z,found,2026-03-01T00:00:00Z,1,found,2026-03-09T00:00:00Z,7",
+        )
+
+
+class BadSchedules(Case):
+    def test_a_bad_value_names_its_option(self):
+        for option in ["--delay"]:
+            form = "takes SPAN or NAME=SPAN, where SPAN is one to six digits and then s, m, h or d"
+            for value in ["", "6", "-6h", "1000000s", "orders", "orders=", "=6h", "a/b=6h", "orders=orders=6h"]:
+                self.assert_refused(f"--table orders {option}={value}", 2, f"{option} {form} (see --help)")
+
+            for options, problem in [
+                (f"{option} 1h {option} 1h", "was given twice for all tables"),
+                (f"--table orders {option} orders=1h {option} 1h {option} orders=2h", "was given twice for orders"),
+                (f"{option} orders=1h", "names orders, which no --table gives"),
+                (f"--table orders {option} Orders=1h", "names Orders, which no --table gives"),
+            ]:
+                self.assert_refused(options, 2, f"{option} {problem} (see --help)")
+
+
 class BadTables(Case):
     def test_a_bad_name_or_a_repeat(self):
         write({"private/a.csv": ORDERS})

@@ -1,4 +1,5 @@
-// bridge --snapshots FOLDER --labels FILE --out FILE [--table NAME]... [--delay [NAME=]SPAN]...
+// bridge --snapshots FOLDER --labels FILE --out FILE
+//        [--table NAME]... [--delay [NAME=]SPAN]... [--max-age [NAME=]SPAN]...
 //
 // Joins labeled events to the features that the Python server had for them at the time.
 import cli
@@ -24,12 +25,14 @@ data Options {
   out: cli.File,                   // where to save the training file
   table_names: List<tables.Name>,  // a subfolder to join as a table, in place of the folder itself
   delays: List<Text>,              // how long after its stamp a row is known, such as 6h
+  max_ages: List<Text>,            // how long after its stamp a row expires, such as 7d
 }
 
 Options is cli.Cli {
   snapshots as "--snapshots FOLDER"
   table_names as "--table NAME"
   delays as "--delay [NAME=]SPAN"
+  max_ages as "--max-age [NAME=]SPAN"
 }
 
 const standard_output: Path = "/dev/stdout"
@@ -48,20 +51,23 @@ claim never uses Features except [fetch_rows]
 
 // True if these are the labels and the tables that the command line names.
 spec fn are_inputs_of(file: LabelFile, chosen: [Table], options: Options) -> Bool {
-  tables.are_chosen_by(chosen, options.table_names, options.delays)
+  tables.are_chosen_by(chosen, options.table_names, options.delays, options.max_ages)
     and any io.read_text(from, _) returned labels_text {
       from == options.labels.path() and labels.is_read_from(file, labels_text)
     }
 }
 
-// What's saved is the training file for those, and no row of it has a feature that wasn't yet
-// known. The claims on join_tables and join_table say what each table holds.
+// What's saved is the training file for those, and no row of it has a value that's too new or too
+// old. The claims on join_tables and join_table say what each table holds.
 claim before io.save(_, text, _) {
   any cli.read<Options>(_, _, _, _, _) returned options {
     any join_tables(_, chosen, file) returned joined {
       are_inputs_of(file, chosen, options)
+        and joined.size == chosen.size
         and training.is_file_of(text, file, joined)
-        and every table in chosen { promises.has_no_leak(text, table) }
+        and every at, table in chosen {
+          promises.has_no_leak(text, table, joined[at].feature_names.size)
+        }
     }
   }
 }
@@ -255,7 +261,7 @@ fn list_folders(snapshot_folder: Path, joined: [Joined]) -> List<Folder> {
 }
 
 fn run(options: Options) {
-  chosen = tables.choose(options.table_names, options.delays)
+  chosen = tables.choose(options.table_names, options.delays, options.max_ages)
   check_output(options)
   file = read_labels(options)
   joined = join_tables(grants.readable(options.snapshots.path()), chosen, file)

@@ -4,19 +4,19 @@
 import csv
 import io
 import time
-import ./features { Features, Row }
+import ./features { Features }
 import ./history
-import ./join { Joined }
+import ./join { Feature, Joined }
 import ./labels { Label, LabelFile }
 import ./tables { Table }
 import ./training
 import ./warnings { Folder }
 
-// True if the server was asked about the label, and `feature` is the latest qualifying row in all
-// of its responses, or is none because they have no such row.
-spec fn is_latest_served(feature: Row?, label: Label, table: Table) -> Bool {
+// True if the server was asked about the label, and `feature` is what it should have, given all of
+// the rows in the server's responses.
+spec fn is_latest_served(feature: Feature, label: Label, table: Table) -> Bool {
   history.was_asked_about(label) and any history.fetch(_, _, _) returned rows {
-    history.are_all_served(rows) and join.is_latest(feature, label, rows, table)
+    history.are_all_served(rows) and join.is_right(feature, label, rows, table)
   }
 }
 
@@ -68,32 +68,43 @@ pub spec fn is_report(text: [u8], file: LabelFile, joined: [Joined], folders: [F
   }
 }
 
-// True if the row's `feature_time` is empty, or is at least the table's delay before its `time`.
-spec fn is_known_in_time(feature_time: [u8], label_time: [u8], table: Table) -> Bool {
-  feature_time == ""
-    or (time.parsed_timestamp(feature_time) is some((seconds, nanos, _))
-      and time.parsed_timestamp(label_time) is some((label_seconds, label_nanos, _))
-      and (seconds - label_seconds) * 1_000_000_000 + nanos + table.delay <= label_nanos)
+// How long before the label's time the stamp is, in nanoseconds.
+spec fn age_of(feature_time: [u8], label_time: [u8]) -> Int? {
+  (seconds, nanos, _) = try time.parsed_timestamp(feature_time)
+  (label_seconds, label_nanos, _) = try time.parsed_timestamp(label_time)
+  (label_seconds - seconds) * 1_000_000_000 + label_nanos - nanos
 }
 
-// The harm that must never happen, as someone who has only the file would look for it: by the names
-// in its header, and with none of the program's own rules.
-pub spec fn has_no_leak(text: [u8], table: Table) -> Bool {
+// True if a row shows nothing of the table before its delay has passed, and has no value that's
+// older than its maximum age.
+spec fn is_in_time(feature_time: [u8], label_time: [u8], values: [List<u8>], table: Table) -> Bool {
+  has_values = any value in values { value != "" }
+  if feature_time == "" { return not has_values }
+  age_of(feature_time, label_time) is some(age)
+    and age >= table.delay
+    and if has_values and table.max_age is some(max_age) { age <= max_age }
+}
+
+// The harm that must never happen, as someone who has only the file and the command line would look
+// for it: by the names in its header. The table's `width` features follow its stamp.
+pub spec fn has_no_leak(text: [u8], table: Table, width: Int) -> Bool {
   opaque
   rows = csv.table_of(text, ',')
   rows.size > 0
     and rows[0].find("time") is some(time_column)
     and rows[0].find(table.prefix_bytes("__") + "feature_time") is some(stamp_column)
+    and 0 <= width < rows[0].size - stamp_column
     and every row in rows[1..] {
-      row.size == rows[0].size and is_known_in_time(row[stamp_column], row[time_column], table)
+      row.size == rows[0].size
+        and is_in_time(row[stamp_column], row[time_column], row[stamp_column + 1..][..width], table)
     }
 }
 
-// No label has a later row, and the file shows both of its times under their own names.
+// The join is safe, and the file shows both of a label's times under their own names.
 pub proof fn joins_never_leak(text: [u8], file: LabelFile, joined: [Joined]) {
   require training.is_file_of(text, file, joined),
     file.columns.has("time"),
     every label in file.labels { labels.matches_cells(label, file.columns) },
     every part in joined { join.is_safe(part.features, file.labels, part.table) }
-  claim every part in joined { has_no_leak(text, part.table) }
+  claim every part in joined { has_no_leak(text, part.table, part.feature_names.size) }
 }

@@ -10,8 +10,9 @@ fn is_name(text: Str) -> Bool {
   not text.is_empty() and text.bytes.all(byte => name_characters.has(byte))
 }
 
-// A table with no name is the snapshot folder itself. A row is known from its stamp plus `delay`.
-pub data Table { name: Name? = none, delay: Span = 0 }
+// A table with no name is the snapshot folder itself. A row is known from its stamp plus `delay`,
+// and has expired once its stamp is more than `max_age` ago.
+pub data Table { name: Name? = none, delay: Span = 0, max_age: Span? = none }
 
 // What comes before one of the table's columns, lines or files, to tell it from another table's.
 pub spec fn Table.prefix_bytes(self, separator: [u8]) -> [u8] {
@@ -76,7 +77,7 @@ fn read_settings(option: Str, values: [Text], names: Set<Name>) -> Settings {
   var settings: Settings = Map()
   for value in values {
     Setting { name, span } = parse_setting(value) else fail BadOptions {
-      message: "{option} takes SPAN or NAME=SPAN, where SPAN is one to six digits and then s, m, h or d",
+      message: "{option} takes SPAN or NAME=SPAN, where NAME is a table and SPAN is one to six digits and then s, m, h or d",
     }
 
     if name is some(table) and not names.has(table) {
@@ -97,17 +98,30 @@ fn read_settings(option: Str, values: [Text], names: Set<Name>) -> Settings {
 fn span_for(name: Name?, settings: Settings) -> Span? { settings.get(name) else settings.get(none) }
 
 // True if these are the tables with these names, in order, or if there are no names, the snapshot
-// folder itself. Each has the delay that applies to it.
-pub spec fn are_chosen_by(chosen: [Table], names: [Name], delays: [Text]) -> Bool {
+// folder itself. Each has the delay and the maximum age that apply to it.
+pub spec fn are_chosen_by(
+  chosen: [Table],
+  names: [Name],
+  delays: [Text],
+  max_ages: [Text],
+) -> Bool {
   chosen.size == max(names.size, 1) and every at, table in chosen {
     table.name == names.get(at)
       and (applies(table.delay, table.name, delays)
         or (table.delay == 0 and applies(none, table.name, delays)))
+      and applies(table.max_age, table.name, max_ages)
   }
 }
 
-pub fn choose(names: [Name], delays: [Text]) -> List<Table> {
-  claim if succeeds { are_chosen_by(result, names, delays) }
+pub fn choose(names: [Name], delays: [Text], max_ages: [Text]) -> List<Table> {
+  claim if succeeds { are_chosen_by(result, names, delays, max_ages) }
+
+  // Otherwise every row would expire before it was known.
+  claim if succeeds {
+    every table in result {
+      if table.max_age is some(max_age) { max_age >= table.delay }
+    }
+  }
 
   var seen = Set<Name>()
   for name in names {
@@ -119,6 +133,19 @@ pub fn choose(names: [Name], delays: [Text]) -> List<Table> {
   }
 
   delay_settings = read_settings("--delay", delays, seen)
+  age_settings = read_settings("--max-age", max_ages, seen)
   table_names: List<Name?> = if names.is_empty() { [none] } else { names.map(name => some(name)) }
-  table_names.map(name => Table { name, delay: span_for(name, delay_settings) else 0 })
+  chosen = table_names.map(name => Table {
+    name,
+    delay: span_for(name, delay_settings) else 0,
+    max_age: span_for(name, age_settings),
+  })
+
+  for table in chosen {
+    if table.max_age is some(max_age) and max_age < table.delay {
+      fail BadOptions { message: table.prefix(": ") + "--max-age is less than --delay" }
+    }
+  }
+
+  chosen
 }

@@ -1,9 +1,8 @@
 // Lays out the training file, and the report of labels that have no values and of warnings.
 import csv
 import printf
-import ./features { Row }
-import ./instants
-import ./join { Joined }
+import ./instants { Instant }
+import ./join { Feature, Joined }
 import ./labels { Label, LabelFile, are_same }
 import ./tables { Table }
 import ./warnings { Warning }
@@ -71,25 +70,31 @@ fn header_of(file: LabelFile, joined: [Joined]) -> List<Text> {
   header
 }
 
-// True if the cells from `start` on show a feature of this width, or a mark that there's none.
-pub spec fn shows(cells: [List<u8>], start: Int, width: Int, feature: Row?) -> Bool {
+// True if the cells from `start` on show a feature of this width, or a mark that it has no values.
+pub spec fn shows(cells: [List<u8>], start: Int, width: Int, feature: Feature) -> Bool {
   0 <= start <= cells.size - 2 - width and match feature {
-    some(row) => cells[start] == "found"
+    :found(row) => cells[start] == "found"
       and instants.means(cells[start + 1], row.time)
       and row.values.size == width
       and every at, value in row.values { cells[start + 2 + at] == value.bytes }
-    none => cells[start] == "missing"
+    :expired(stamp) => cells[start] == "expired"
+      and instants.means(cells[start + 1], stamp)
+      and every at in 0..width { cells[start + 2 + at] == "" }
+    :missing => cells[start] == "missing"
       and cells[start + 1] == ""
       and every at in 0..width { cells[start + 2 + at] == "" }
   }
 }
 
-fn cells_of(feature: Row?, width: Size) -> List<Text> {
+fn cells_of(feature: Feature, width: Size) -> List<Text> {
   proved require join.fits(feature, width)
   claim result.size == 2 + width and shows(bytes_of(result), 0, width, feature)
 
-  row = feature else return ["missing", ""] + List.filled(width, "")
-  ["found", instants.format_utc(row.time)] + row.values
+  match feature {
+    :found(row) => ["found", instants.format_utc(row.time)] + row.values
+    :expired(stamp) => ["expired", instants.format_utc(stamp)] + List.filled(width, "")
+    :missing => ["missing", ""] + List.filled(width, "")
+  }
 }
 
 // True if each label has a cell for each of the file's columns, and an item that fits in each
@@ -178,18 +183,29 @@ spec fn lines_about(at: Int, events: [Label], joined: [Joined]) -> [u8] {
   joined.flat_map(part => line_about(events[at], part.table, part.features[at]))
 }
 
-spec fn line_about(label: Label, table: Table, feature: Row?) -> [u8] {
-  if feature is none { table.prefix_bytes(": ") + missing_line(label).bytes } else { [] }
+spec fn line_about(label: Label, table: Table, feature: Feature) -> [u8] {
+  match feature {
+    :found(_) => []
+    :expired(stamp) => table.prefix_bytes(": ") + expired_line(label, stamp).bytes
+    :missing => table.prefix_bytes(": ") + missing_line(label).bytes
+  }
 }
 
 spec fn counts_of(part: Joined) -> [u8] {
   part.table.prefix_bytes(": ")
     + decimal_with_commas(part.features.size)
     + (if part.features.size == 1 { " label: " } else { " labels: " })
-    + decimal_with_commas(part.features.count(feature => feature is not none))
+    + decimal_with_commas(part.features.count(feature => feature is :found(_)))
     + " found, "
-    + decimal_with_commas(part.features.count(feature => feature is none))
-    + " missing\n"
+    + decimal_with_commas(part.features.count(feature => feature is :missing))
+    + " missing"
+    + if part.table.max_age is none {
+      "\n"
+    } else {
+      ", "
+        + decimal_with_commas(part.features.count(feature => feature is :expired(_)))
+        + " expired\n"
+    }
 }
 
 // True if the text has the lines about each label, in order, then one for each warning, and then
@@ -216,13 +232,24 @@ fn missing_line(label: Label) -> Text {
   "line {label.line}: no feature for {entity} at or before {instants.format_utc(label.time)}\n"
 }
 
+fn expired_line(label: Label, stamp: Instant) -> Text {
+  claim result.bytes.find('\n') == result.size - 1
+
+  entity = printf.replace_control_chars(label.entity)
+  "line {label.line}: expired feature for {entity}, stamped {instants.format_utc(stamp)}\n"
+}
+
 fn counts_line(part: Joined) -> Text {
   claim result.bytes == counts_of(part)
 
   total = part.features.size.with_noun("label", "labels")
-  found = part.features.count(feature => feature is not none).with_commas()
-  missing = part.features.count(feature => feature is none).with_commas()
-  part.table.prefix(": ") + "{total}: {found} found, {missing} missing\n"
+  found = part.features.count(feature => feature is :found(_)).with_commas()
+  missing = part.features.count(feature => feature is :missing).with_commas()
+  counts = part.table.prefix(": ") + "{total}: {found} found, {missing} missing"
+  if part.table.max_age is none { return counts + "\n" }
+
+  expired = part.features.count(feature => feature is :expired(_)).with_commas()
+  counts + ", {expired} expired\n"
 }
 
 pub fn report(events: [Label], joined: [Joined], noticed: [Warning]) -> Text {
@@ -232,7 +259,11 @@ pub fn report(events: [Label], joined: [Joined], noticed: [Warning]) -> Text {
   var text = ""
   for at, label in events {
     for part in joined {
-      if part.features[at] is none { text.add(part.table.prefix(": ") + missing_line(label)) }
+      match part.features[at] {
+        :found(_) => {}
+        :expired(stamp) => text.add(part.table.prefix(": ") + expired_line(label, stamp))
+        :missing => text.add(part.table.prefix(": ") + missing_line(label))
+      }
     }
   }
 

@@ -1,4 +1,5 @@
 import ./fakes { label, row }
+import ./features { Row }
 
 fn sample() -> LabelFile {
   events = [label("bob", 1), label("a,\"n\"", 7), label("c\ny", 0)]
@@ -62,6 +63,20 @@ test "the report goes by label, and then by table" {
     a: 3 labels: 1 found, 2 missing
 
     """
+}
+
+test "an expired row has its stamp written and reported, and no values" {
+  stale = Joined {
+    ..part(none, ["x", "y"]),
+    table: Table { max_age: 0 },
+    features: [:missing, :missing, :expired(-1)],
+  }
+
+  expect to_csv(sample(), [stale]).ends_with("y\",0,expired,1969-12-31T23:59:59.999999999Z,,\n")
+  expect report(sample().labels, [stale], []).lines()[2..] == [
+    "line 2: expired feature for c\u{fffd}y, stamped 1969-12-31T23:59:59.999999999Z",
+    "3 labels: 0 found, 2 missing, 1 expired",
+  ]
 }
 
 fn header_only(columns: [Text], joined: [Joined]) -> Text {

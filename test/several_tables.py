@@ -108,11 +108,68 @@ class Schedules(Case):
             "bob,2026-03-10T00:00:00Z,found,2026-03-01T00:00:00Z,1,found,2026-03-09T00:00:00Z,7",
         )
 
+    def test_one_table_has_a_maximum_age_and_the_other_a_delay(self):
+        self.assert_report(
+            "--table orders --table visits --max-age orders=7d --delay visits=6h",
+            "visits: line 2: no feature for ann at or before 2026-03-10T00:00:00Z",
+            "orders: line 3: expired feature for bob, stamped 2026-03-01T00:00:00Z",
+            "orders: 2 labels: 1 found, 0 missing, 1 expired",
+            "visits: 2 labels: 1 found, 1 missing",
+        )
+        self.assert_saved(
+            "entity,time,orders__feature_status,orders__feature_time,orders__n,visits__feature_status,visits__feature_time,visits__n",
+            "ann,2026-03-10T00:00:00Z,found,2026-03-08T00:00:00Z,4,missing,,",
+            "bob,2026-03-10T00:00:00Z,expired,2026-03-01T00:00:00Z,,found,2026-03-09T00:00:00Z,7",
+        )
+
+    def test_with_no_table_both_apply_to_the_folder_to_the_nanosecond(self):
+        rows = [
+            ("ann,2026-03-01T05:59:59.999999999Z", "missing,,"),
+            ("ann,2026-03-01T07:00:00+01:00", "found,2026-03-01T00:00:00Z,3"),
+            ("ann,2026-03-03T00:00:00Z", "found,2026-03-01T00:00:00Z,3"),
+            ("ann,2026-03-03T00:00:00.000000001Z", "expired,2026-03-01T00:00:00Z,"),
+            ("ann,2026-03-08T05:00:00Z", "expired,2026-03-01T00:00:00Z,"),
+            ("ann,2026-03-08T06:00:00Z", "found,2026-03-08T00:00:00Z,4"),
+        ]
+        start_with({
+            "s/a.csv": "entity,time,n\nann,2026-03-01T00:00:00Z,3\nann,2026-03-08T00:00:00Z,4\n",
+            "l.csv": "entity,time\n" + "".join(f"{label}\n" for label, _ in rows),
+        })
+        self.assert_report(
+            "--delay 6h --max-age 2d",
+            "line 2: no feature for ann at or before 2026-03-01T05:59:59.999999999Z",
+            "line 5: expired feature for ann, stamped 2026-03-01T00:00:00Z",
+            "line 6: expired feature for ann, stamped 2026-03-01T00:00:00Z",
+            "6 labels: 3 found, 1 missing, 2 expired",
+        )
+        self.assert_saved("entity,time,feature_status,feature_time,n", *map(",".join, rows))
+
+    def test_a_table_s_own_spans_win_over_those_for_all(self):
+        write({
+            "s/visits/a.csv": "time,pages,entity,mins\n2026-03-09T23:00:00Z,2,ann,5\n2026-03-03T00:00:00+02:00,7,bob,9\n",
+            "l.csv": "churned,entity,time\nno,ann,2026-03-10T00:00:00Z\nyes,cy,2026-03-10T00:00:00Z\nno,bob,2026-03-03T00:00:00Z\n",
+        })
+        self.assert_report(
+            "--delay visits=0s --table visits --max-age 90m --table orders --delay 3d --max-age orders=30d",
+            "visits: line 3: no feature for cy at or before 2026-03-10T00:00:00Z",
+            "orders: line 3: no feature for cy at or before 2026-03-10T00:00:00Z",
+            "visits: line 4: expired feature for bob, stamped 2026-03-02T22:00:00Z",
+            "orders: line 4: no feature for bob at or before 2026-03-03T00:00:00Z",
+            "visits: 3 labels: 1 found, 1 missing, 1 expired",
+            "orders: 3 labels: 1 found, 2 missing, 0 expired",
+        )
+        self.assert_saved(
+            "churned,entity,time,visits__feature_status,visits__feature_time,visits__pages,visits__mins,orders__feature_status,orders__feature_time,orders__n",
+            "no,ann,2026-03-10T00:00:00Z,found,2026-03-09T23:00:00Z,2,5,found,2026-03-01T00:00:00Z,3",
+            "yes,cy,2026-03-10T00:00:00Z,missing,,,,missing,,",
+            "no,bob,2026-03-03T00:00:00Z,expired,2026-03-02T22:00:00Z,,,missing,,",
+        )
+
 
 class BadSchedules(Case):
     def test_a_bad_value_names_its_option(self):
-        for option in ["--delay"]:
-            form = "takes SPAN or NAME=SPAN, where SPAN is one to six digits and then s, m, h or d"
+        for option in ["--delay", "--max-age"]:
+            form = "takes SPAN or NAME=SPAN, where NAME is a table and SPAN is one to six digits and then s, m, h or d"
             for value in ["", "6", "-6h", "1000000s", "orders", "orders=", "=6h", "a/b=6h", "orders=orders=6h"]:
                 self.assert_refused(f"--table orders {option}={value}", 2, f"{option} {form} (see --help)")
 
@@ -123,6 +180,11 @@ class BadSchedules(Case):
                 (f"--table orders {option} Orders=1h", "names Orders, which no --table gives"),
             ]:
                 self.assert_refused(options, 2, f"{option} {problem} (see --help)")
+
+    def test_a_maximum_age_below_the_delay(self):
+        message = "--max-age is less than --delay (see --help)"
+        self.assert_refused("--table orders --table visits --delay 6h --max-age visits=359m", 2, f"visits: {message}")
+        self.assert_refused("--delay 6h --max-age 359m", 2, message)
 
 
 class BadTables(Case):

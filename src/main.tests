@@ -5,9 +5,13 @@ import ./fakes { CannedServer, row }
 import ./features { Features }
 
 const command = "--snapshots testdata/snapshots --labels labels.csv --out training.csv"
+
+const tables_command =
+  "--snapshots testdata/tables --labels labels.csv --out training.csv --table orders --table visits"
+
 const sample_labels: [u8] = embed "../testdata/labels.csv"
 
-// Python reads the real testdata/snapshots, so on the simulated disk that folder only has to exist.
+// Python reads the real folders in testdata, so on the simulated disk they only have to exist.
 fn with_tool(scene: fn()) {
   scenarios.run(
     main,
@@ -16,6 +20,8 @@ fn with_tool(scene: fn()) {
       ("labels.csv", sample_labels),
       ("training.csv", "old"),
       ("testdata/snapshots/.keep", ""),
+      ("testdata/tables/orders/.keep", ""),
+      ("testdata/tables/visits/.keep", ""),
     ],
     scene,
   )
@@ -71,6 +77,22 @@ test "a snapshot that arrives after the server has loaded is named" with scenari
           line 4: no feature for cy at or before 2026-03-05T12:00:00Z
           warning: 2026-03-09.csv is in the snapshot folder, but wasn't read
           4 labels: 3 found, 1 missing
+
+          """,
+      }
+    })
+  }
+}
+
+test "a snapshot that arrives in a table after it was read is named" with scenarios {
+  with Features = ExportArrives { path: "testdata/tables/orders/b.csv" } {
+    with_tool(() => {
+      write_file("labels.csv", "entity,time\nann,2026-03-10T00:00:00Z\n")
+      expect run_command(tables_command) == CommandResult {
+        stdout: """
+          warning: orders/b.csv is in the snapshot folder, but wasn't read
+          orders: 1 label: 1 found, 0 missing
+          visits: 1 label: 1 found, 0 missing
 
           """,
       }
@@ -161,5 +183,5 @@ test "a response that doesn't fit the columns is rejected" with scenarios {
 }
 
 test "whatever fails, the training file is the old one or the new one" with scenarios {
-  with_tool(() => check_all_or_nothing(command))
+  with_tool(() => check_all_or_nothing(each(command, tables_command)))
 }

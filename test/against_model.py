@@ -1,7 +1,7 @@
 #!/usr/bin/env python3
 """Runs the built program on generated files, and compares all that it writes with a plain model.
 
-To try a larger input, pass the number of entities. Each has about ten labels and ten rows.
+To try a larger input, pass the number of entities. Each has about ten labels, and ten rows in each table.
 """
 import collections
 import csv
@@ -11,7 +11,9 @@ import os
 import random
 import subprocess
 import sys
+import tempfile
 
+HOME = os.getcwd()
 rng = random.Random(1)
 entity_count = int(sys.argv[1]) if len(sys.argv) > 1 else 5_500
 
@@ -27,6 +29,10 @@ TIMES = [
     for nanos in [0, 1, 2, 50_000_000, 500_000_000, 999_999_999]
 ]
 ZONES = [datetime.timezone(datetime.timedelta(minutes=minutes)) for minutes in (0, 0, 60, -330, 345, -30, 840, -1439)]
+
+# These include the exact gaps between some of those times, in each unit.
+SPANS = ["0s", "1s", "000002s", "1m", "474779h", "474780h", "19782d", "19783d", "718797d", "999999d"]
+UNITS = {"s": "seconds", "m": "minutes", "h": "hours", "d": "days"}
 
 
 def spelled(time):
@@ -47,43 +53,120 @@ def write_csv(path, header, rows, encoding="utf-8"):
         csv.writer(file).writerows([header, *rows])
 
 
-# Some differ only by their case, a space, or how an accent is encoded.
-entities = [f"{PREFIXES[number % len(PREFIXES)]}{number // len(PREFIXES)}" for number in range(entity_count)]
-known = collections.defaultdict(dict)
-column_orders = list(itertools.permutations(range(len(COLUMNS))))
-snapshots = [[] for _ in column_orders]
-for _ in range(10 * entity_count):
-    entity, time = rng.choice(entities), rng.choice(TIMES)
-    values = known[entity].setdefault(time, [str(rng.random()), rng.choice(CELLS)])
-    rng.choice(snapshots).append([entity, spelled(time), *values])
+def length_of(span):
+    return datetime.timedelta(**{UNITS[span[-1]]: int(span[:-1])})
 
-# There's a snapshot for each order of the columns. The one that sorts first has score before note.
-os.mkdir("snapshots")
-for number, (rows, order) in enumerate(zip(snapshots, column_orders)):
-    header, *rows = [[row[column] for column in order] for row in [COLUMNS, *rows]]
-    write_csv(f"snapshots/{number}.csv", header, rows, rng.choice(["utf-8", "utf-8-sig"]))
 
-labels = []
-expected = [["time", "clicked", "entity", "feature_status", "feature_time", "score", "note"]]
-report = []
-line = 2
-for _ in range(10 * entity_count):
-    entity, time = rng.choice(entities) + rng.choice(["", "", "", "?"]), rng.choice(TIMES)
-    label = [spelled(time), rng.choice(CELLS), entity]
-    labels.append(label)
-    latest = max((stamp for stamp in known[entity] if stamp <= time), default=None)
+def is_at_least(span, earlier, later):
+    return (later[0] - earlier[0], later[1]) >= (length_of(span), earlier[1])
+
+
+def is_more_than(span, earlier, later):
+    return (later[0] - earlier[0], later[1]) > (length_of(span), earlier[1])
+
+
+def write_table(folder, entities):
+    """Returns the values that were written for each entity and stamp."""
+    known = collections.defaultdict(dict)
+    column_orders = list(itertools.permutations(range(len(COLUMNS))))
+    snapshots = [[] for _ in column_orders]
+    for _ in range(10 * len(entities)):
+        entity, time = rng.choice(entities), rng.choice(TIMES)
+        values = known[entity].setdefault(time, [str(rng.random()), rng.choice(CELLS)])
+        rng.choice(snapshots).append([entity, spelled(time), *values])
+
+    # There's a snapshot for each order of the columns. The one that sorts first has score before note.
+    os.makedirs(folder)
+    for number, (rows, order) in enumerate(zip(snapshots, column_orders)):
+        header, *rows = [[row[column] for column in order] for row in [COLUMNS, *rows]]
+        write_csv(f"{folder}/{number}.csv", header, rows, rng.choice(["utf-8", "utf-8-sig"]))
+    return known
+
+
+def model_cells(rows, time, delay, max_age):
+    latest = max((stamp for stamp in rows if is_at_least(delay, stamp, time)), default=None)
     if latest is None:
-        expected.append([*label, "missing", "", "", ""])
-        report.append(f"line {line}: no feature for {entity} at or before {in_utc(time)}")
-    else:
-        expected.append([*label, "found", in_utc(latest), *known[entity][latest]])
-    line += 1 + label[1].count("\n")
+        return ["missing", "", "", ""]
+    if max_age and is_more_than(max_age, latest, time):
+        return ["expired", in_utc(latest), "", ""]
+    return ["found", in_utc(latest), *rows[latest]]
 
-write_csv("labels.csv", ["time", "clicked", "entity"], labels)
-report.append(f"{len(labels):,} labels: {len(labels) - len(report):,} found, {len(report):,} missing")
 
-command = [os.environ["PROGRAM"], "--snapshots", "snapshots", "--labels", "labels.csv", "--out", "training.csv"]
-printed = subprocess.run(command, check=True, stdout=subprocess.PIPE, encoding="utf-8").stdout
-with open("training.csv", encoding="utf-8", newline="") as file:
-    for got, wanted in zip([*csv.reader(file), *printed.splitlines()], expected + report, strict=True):
-        assert got == wanted, f"got {got}, but the model has {wanted}"
+def bridge(snapshots, options):
+    """Returns the exit code, the report's lines, and the training file's rows or else the error."""
+    command = [os.environ["PROGRAM"], "--snapshots", snapshots, "--labels", "labels.csv", "--out", "training.csv"]
+    result = subprocess.run(command + options, capture_output=True, encoding="utf-8")
+    if not os.path.exists("training.csv"):
+        return result.returncode, result.stdout.splitlines(), result.stderr
+    with open("training.csv", encoding="utf-8", newline="") as file:
+        return result.returncode, result.stdout.splitlines(), list(csv.reader(file))
+
+
+def check(entity_count, names=(), delays={}, max_ages={}):
+    """`delays` and `max_ages` give spans by table. The name "" stands for all tables, and for the folder itself."""
+    os.chdir(tempfile.mkdtemp(dir=HOME))
+
+    # Some differ only by their case, a space, or how an accent is encoded.
+    entities = [f"{PREFIXES[number % len(PREFIXES)]}{number // len(PREFIXES)}" for number in range(entity_count)]
+    tables = {name: write_table(f"snapshots/{name}", entities) for name in names or [""]}
+    delay = {name: delays.get(name, delays.get("", "0s")) for name in tables}
+    max_age = {name: max_ages.get(name, max_ages.get("")) for name in tables}
+
+    labels, report = [], []
+    own_columns = ["feature_status", "feature_time", "score", "note"]
+    expected = [["time", "clicked", "entity", *((name and f"{name}__") + column for name in tables for column in own_columns)]]
+    counts = {name: collections.Counter() for name in tables}
+    line = 2
+    for _ in range(10 * entity_count):
+        entity, time = rng.choice(entities) + rng.choice(["", "", "", "?"]), rng.choice(TIMES)
+        label = [spelled(time), rng.choice(CELLS), entity]
+        labels.append(label)
+        expected.append([*label])
+        for name, known in tables.items():
+            status, stamp, *values = model_cells(known[entity], time, delay[name], max_age[name])
+            expected[-1] += [status, stamp, *values]
+            counts[name][status] += 1
+            if status == "missing":
+                report.append((name and f"{name}: ") + f"line {line}: no feature for {entity} at or before {in_utc(time)}")
+            if status == "expired":
+                report.append((name and f"{name}: ") + f"line {line}: expired feature for {entity}, stamped {stamp}")
+        line += 1 + label[1].count("\n")
+
+    write_csv("labels.csv", ["time", "clicked", "entity"], labels)
+    for name in tables:
+        statuses = ["found", "missing", "expired"] if max_age[name] else ["found", "missing"]
+        totals = ", ".join(f"{counts[name][status]:,} {status}" for status in statuses)
+        report.append((name and f"{name}: ") + f"{len(labels):,} labels: {totals}")
+
+    # The spans go anywhere among the tables.
+    options = [f"--table={name}" for name in names]
+    for option, spans in [("--delay", delays), ("--max-age", max_ages)]:
+        for name, span in spans.items():
+            options.insert(rng.randint(0, len(options)), f"{option}={name and f'{name}='}{span}")
+
+    exit_code, printed, saved = bridge("snapshots", options)
+    if any(max_age[name] and length_of(max_age[name]) < length_of(delay[name]) for name in tables):
+        assert (exit_code, printed) == (2, []) and "--max-age is less" in saved, (options, exit_code, saved)
+        return
+
+    assert exit_code == 0, (options, saved)
+    for got, wanted in zip(saved + printed, expected + report, strict=True):
+        assert got == wanted, f"with {options}, got {got}, but the model has {wanted}"
+
+    # Each table's cells are those of a run on its folder alone.
+    for number, name in enumerate(names):
+        spans = [f"--delay={delay[name]}"] + ([f"--max-age={max_age[name]}"] if max_age[name] else [])
+        alone = bridge(f"snapshots/{name}", spans)[2]
+        start = 3 + number * len(own_columns)
+        assert alone[1:] == [row[:3] + row[start : start + len(own_columns)] for row in saved[1:]], (options, name)
+
+
+def drawn_spans(names, choices):
+    return {name: rng.choice(choices) for name in ["", *names] if rng.random() < 0.5}
+
+
+check(entity_count)
+check(entity_count // 3, ["b", "a", "c"], {"": "1s", "a": "0s"}, {"a": "1s", "c": "474780h"})
+for _ in range(60):
+    names = rng.sample(["a", "A", "-", "1s", "a_", "a-b"], rng.randint(0, 3))
+    check(20, names, drawn_spans(names, SPANS[:4] + SPANS), drawn_spans(names, SPANS))

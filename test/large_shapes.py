@@ -73,5 +73,20 @@ class Shapes(unittest.TestCase):
         labels = [["bob", TIME]] * SIZE
         self.assert_joined([[HEADER]], [["entity", "time"], *labels], [["bob", TIME, "missing", "", ""]] * SIZE)
 
+    def test_many_tables(self):
+        os.chdir(tempfile.mkdtemp(dir=HOME))
+        names = [f"t{number}" for number in range(SIZE // 40)]  # Each has a folder, and three options.
+        for name in names:
+            os.makedirs(f"snapshots/{name}")
+            write_csv(f"snapshots/{name}/1.csv", [HEADER, ["ann", TIME, name]])
+        write_csv("labels.csv", [["entity", "time"], ["ann", TIME]])
+
+        command = [PROGRAM, "--snapshots", "snapshots", "--labels", "labels.csv", "--out", "training.csv"]
+        command += [word for name in names for word in [f"--table={name}", f"--delay={name}=0s", f"--max-age={name}=1d"]]
+        report = subprocess.run(command, check=True, stdout=subprocess.PIPE, text=True, timeout=TIME_LIMIT).stdout
+        self.assertTrue(report == "".join(f"{name}: 1 label: 1 found, 0 missing, 0 expired\n" for name in names))
+        row = pathlib.Path("training.csv").read_text().splitlines()[1]
+        self.assertTrue(row == f"ann,{TIME}" + "".join(f",found,{TIME},{name}" for name in names))
+
 
 unittest.main()

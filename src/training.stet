@@ -180,14 +180,15 @@ pub fn to_csv(file: LabelFile, joined: [Joined]) -> Text {
 
 // The report's lines about one label: one for each table that has no values for it, in order.
 spec fn lines_about(at: Int, events: [Label], joined: [Joined]) -> [u8] {
-  joined.flat_map(part => line_about(events[at], part.table, part.features[at]))
+  joined.flat_map(part => line_about(at, events, part))
 }
 
-spec fn line_about(label: Label, table: Table, feature: Feature) -> [u8] {
+spec fn line_about(at: Int, events: [Label], part: Joined) -> [u8] {
+  (some(label), some(feature)) = (events.get(at), part.features.get(at)) else return []
   match feature {
     :found(_) => []
-    :expired(stamp) => table.prefix_bytes(": ") + expired_line(label, stamp).bytes
-    :missing => table.prefix_bytes(": ") + missing_line(label).bytes
+    :expired(stamp) => part.table.prefix_bytes(": ") + expired_line(label, stamp).bytes
+    :missing => part.table.prefix_bytes(": ") + missing_line(label).bytes
   }
 }
 
@@ -258,7 +259,13 @@ pub fn report(events: [Label], joined: [Joined], noticed: [Warning]) -> Text {
 
   var text = ""
   for at, label in events {
-    for part in joined {
+    invariant text.bytes == range_list(0, at).flat_map(done => lines_about(done, events, joined))
+
+    spec earlier_lines = text
+    for number, part in joined {
+      invariant text.bytes
+        == earlier_lines.bytes + joined[..number].flat_map(done => line_about(at, events, done))
+
       match part.features[at] {
         :found(_) => {}
         :expired(stamp) => text.add(part.table.prefix(": ") + expired_line(label, stamp))
@@ -267,7 +274,20 @@ pub fn report(events: [Label], joined: [Joined], noticed: [Warning]) -> Text {
     }
   }
 
-  for warning in noticed { text.add(warning.line()) }
-  for part in joined { text.add(counts_line(part)) }
+  spec label_lines = text
+  for at, warning in noticed {
+    invariant text.bytes == label_lines.bytes + noticed[..at].flat_map(done => done.line().bytes)
+
+    text.add(warning.line())
+  }
+
+  spec all_but_counts = text
+  for number, part in joined {
+    invariant text.bytes
+      == all_but_counts.bytes + joined[..number].flat_map(done => counts_of(done))
+
+    text.add(counts_line(part))
+  }
+
   text
 }

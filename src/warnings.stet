@@ -76,11 +76,12 @@ fn for_folder(folder: Folder) -> List<Warning> {
   prefix = folder.table.prefix("/").into_bytes()
   table_names = Set.of(folder.table_names)
   read_names = Set.of(folder.snapshots.map(snapshot => snapshot.name))
-  passed_over = folder.entries
-    .filter(entry => not table_names.has(entry))
-    .map(entry => system.raw_name_bytes(entry))
-    .filter(name => not name.starts_with(".") and not read_names.has(name))
-    .map(name => Warning { name: prefix + name, problem: :not_read })
+  passed_over = folder.entries.filter_map(entry => {
+    name = system.raw_name_bytes(entry)
+    if name.starts_with(".") or table_names.has(entry) or read_names.has(name) { return none }
+    Warning { name: prefix + name, problem: :not_read }
+  })
+
   cut_short = folder.snapshots
     .filter(snapshot => not snapshot.ends_in_line_feed)
     .map(snapshot => Warning { name: prefix + snapshot.name, problem: :no_final_line_break })

@@ -43,8 +43,13 @@ type Failure = bad_file(Text) | rejected(Table, Text) | stopped(Table, Text)
 // again, even of another table, or save without it.
 claim before history.fetch(_, _, _) inside join_table { not history.fetch called }
 claim never uses Features.rows_as_of except [history.fetch]
-claim before join_table(_, _, _) { join_table never failed }
-claim before io.save(_, _, _) { join_table never failed }
+claim before join_table(_, _, _) { has_no_table_failed() }
+claim before io.save(_, _, _) { has_no_table_failed() }
+
+// A call that fails or panics has no result.
+spec fn has_no_table_failed() -> Bool {
+  every call in join_table.calls { call.result is not none }
+}
 
 // A crash in Python is a panic in its caller, so only the function that catches those may call it.
 claim never uses Features except [fetch_rows]
@@ -227,7 +232,7 @@ fn join_table(folder: grants.Readable, table: Table, file: LabelFile) -> Joined 
   part
 }
 
-// The tables take turns, so only one table's rows are in memory at a time.
+// The tables take turns, so the server only has to hold one at a time.
 fn join_tables(folder: grants.Readable, chosen: [Table], file: LabelFile) -> List<Joined> {
   claim if succeeds {
     result.size == chosen.size and every at, part in result {

@@ -116,6 +116,10 @@ pub spec fn are_chosen_by(
 pub fn choose(names: [Name], delays: [Text], max_ages: [Text]) -> List<Table> {
   claim if succeeds { are_chosen_by(result, names, delays, max_ages) }
 
+  claim if succeeds {
+    every name in names { names.count_of(name) == 1 }
+  }
+
   // Otherwise every row would expire before it was known.
   claim if succeeds {
     every table in result {

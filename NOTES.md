@@ -18,29 +18,30 @@
 10. No label gets a value before its table's delay has passed, or one that's older than its table's
     maximum age.
 11. Each table's cells are those that a run on it alone would give.
-12. A run with no `--table`, `--delay` or `--max-age` pays nothing for them: its files, report and
-    messages have no prefix and no expired count, and it's no slower.
+12. With no `--table`, `--delay` or `--max-age`, nothing has a table's prefix, nothing expires, and
+    those options cost no time.
 
 ## Other rules
 - A label gets one whole row of each table. An empty cell in that row isn't filled in from an older
   row.
 - A table is refused if two rows disagree about one entity at one time, since choosing the newer
   file could leak a correction that was made after the event. Exact repeats are fine.
-- The server is trusted to serve every row, with its true stamp. If it leaves one out, a label gets a
-  stale feature, and if it backdates one, a later value leaks.
+- The server is trusted to serve every row, with its true stamp. If it leaves one out, a label gets
+  a stale feature, and if it backdates one, a later value leaks.
 - The server has no time limit, so one that hangs has to be interrupted.
 - Entities match exactly, with no trimming or change of case, and are ordered by their UTF-8 bytes.
 - Two rows in a response with the same entity and time count as out of order.
 - A table with no maximum age never expires, however long before the label a row was stamped.
-- The server is asked for rows as of the label's own time, and the bridge applies the delay. So a row
-  that's stamped by then but not yet known is passed over, and doesn't get its response rejected.
+- The server is asked for rows as of the label's own time, and the bridge applies the delay. So a
+  row that's stamped by then but not yet known is passed over, and doesn't get its response
+  rejected.
 - Tables are read one after another, in the order given, and the first that fails ends the run.
 - A table can be a link to a folder inside the snapshot folder. A link that leaves the snapshot
   folder on its way, such as `../snapshots/orders-2`, counts as leading out even if it comes back,
-  since the program's limits don't let it be listed.
+  since the program's limits don't let it be listed. That's only found just before the save.
 - A snapshot can't be a link that leads out of its own table's folder, even to another table's.
-- Table names match exactly, so `Orders` isn't `orders`. One that begins with a dash has to be joined
-  to its option, as in `--table=-old`.
+- Table names match exactly, so `Orders` isn't `orders`. One that begins with a dash has to be
+  joined to its option, as in `--table=-old`.
 - A second delay or age is refused even if it's the same as the first.
 - A time is refused if it has no offset, is only a date, is a leap second or has more than nine
   decimal places, since guessing or rounding could leak. A snapshot's year can't be 0000.

@@ -3,7 +3,8 @@
 Builds a training file by joining labeled events to the feature values that were known at the time.
 An older Python module, legacy/feature_server.py, serves rows from a folder of snapshots. The bridge
 asks it for each entity's rows as of that entity's last label, checks every response, and gives each
-label the latest row at or before its own time.
+label the latest row that was known at its own time. A run can join several tables, each with its
+own delay and maximum age.
 
 ## Running it
 Building needs Python 3.11 or later and a C compiler. Keep out/main.foreign beside the program.
@@ -28,9 +29,9 @@ and saves every label, in its original order:
 - **Snapshots** are the .csv files directly in the folder. Each has `entity`, `time` and the same
   feature columns. Rows and columns can be in any order.
 - **Times** are RFC 3339, with `Z` or an offset, and are compared to the nanosecond.
-- **Exit codes** are 0 for success, even with missing features, 1 for a bad file or a server that
-  crashed, 2 for a wrong option or if Python can't be started, and 3 if the server's response was
-  rejected.
+- **Exit codes** are 0 for success, even with missing or expired features, 1 for a bad file or a
+  server that crashed, 2 for a wrong option or if Python can't be started, and 3 if the server's
+  response was rejected.
 
 Just before its counts, the report warns of input that may have left the training file wrong:
 
@@ -46,29 +47,74 @@ Just before its counts, the report warns of input that may have left the trainin
   control character in a name is shown as U+FFFD.
 - A warning changes neither the training file nor the exit code.
 
-Everything is held in memory. Two million labels and two million snapshot rows took 22 seconds, and
-the larger of the two processes used 1.5 GB.
+### Several tables, delays and maximum ages
+
+    out/main --snapshots s --labels labels.csv --out training.csv \
+      --table orders --table visits --max-age orders=7d --delay visits=6h
+
+- **`--table NAME`** joins a subfolder of the snapshot folder, which has its own snapshots and
+  feature columns. A name has only ASCII letters, digits, `_` and `-`. With no `--table`, the folder
+  itself is the one table, and its columns and report lines have no prefix.
+- **`--delay SPAN`** says that a row is only known from its stamp plus this long. A label gets the
+  latest row that was known at or before its time, and `feature_time` is still that row's stamp.
+- **`--max-age SPAN`** marks that row `expired` if its stamp is more than this long before the
+  label. The stamp is written, and the features are empty. It can't be less than the table's delay.
+- A SPAN is one to six digits and then `s`, `m`, `h` or `d` (24 hours), and applies to every table.
+  `NAME=SPAN` applies to one, and wins over that. A second one for the same table, or for all, is
+  refused.
+
+There's still one row for each label. Each table's columns follow in the order given:
+
+    entity,time,orders__feature_status,orders__feature_time,orders__n,visits__feature_status,visits__feature_time,visits__n
+    ann,2026-03-10T00:00:00Z,found,2026-03-08T00:00:00Z,4,missing,,
+    bob,2026-03-10T00:00:00Z,expired,2026-03-01T00:00:00Z,,found,2026-03-09T00:00:00Z,7
+
+The report has a line for each label and table with no values, then the warnings, and then each
+table's counts. Only a table with a maximum age has an expired count.
+
+    visits: line 2: no feature for ann at or before 2026-03-10T00:00:00Z
+    orders: line 3: expired feature for bob, stamped 2026-03-01T00:00:00Z
+    orders: 2 labels: 1 found, 0 missing, 1 expired
+    visits: 2 labels: 1 found, 1 missing
+
+With `--table`, anything else that's directly in the snapshot folder and isn't hidden gets "wasn't
+read", even a .csv file. The entries of a table's folder get the warnings above, with names like
+`orders/old.csv.gz`, and all are ordered together. If a table can't be read or its response is
+rejected, the message names it, and nothing is saved.
+
+### Size
+Everything is held in memory, though the server only holds one table at a time. Two million labels
+and two million snapshot rows took 35 to 55 seconds on a busy machine, and the larger of the two
+processes used 1.1 GB. Three tables of that size took two minutes and 1.6 GB.
 
 ## What's proved
 These hold for the whole command, from the text that it reads to the text that it writes, whatever
-the server answers. They're stated at the top of src/main.stet, in the terms of src/promises.stet.
+the server answers. They're stated in src/main.stet, at its top and on the functions that those
+claims name, in the terms of src/promises.stet.
 
-- Read back as CSV, the training file has a header, and then one row for each row of the labels file,
-  in order, with the label's own cells unchanged.
-- The server was asked about each label's entity, as of the label's time or later. Both come from the
-  label's own cells.
-- Of the rows that the server returned for that entity, a label has the latest at or before its time:
-  `found`, the row's stamp and its values. If there's no such row, it has `missing` and empty cells.
-- The header has the labels' columns, `feature_status`, `feature_time` and the server's feature
-  names, with no name twice, and every row has its cells in that order.
-- No row's `feature_time` is after its `time`.
-- The report has one line for each missing label, in order, then one for each warning, and then the
-  right counts.
-- Once the training file's text is ready, the bridge lists the snapshot folder. Each entry is hidden,
-  is one that the server says it read, or has a warning that it wasn't read.
+- The tables are the ones that `--table` gives, in order. Each has its own delay and maximum age if
+  the command line gives them, and otherwise the ones for all tables, if any.
+- Read back as CSV, the training file has a header, and then one row for each row of the labels
+  file, in order, with the label's own cells unchanged.
+- For each table, the server loaded that table, and was asked about each label's entity, as of the
+  label's time or later. Both come from the label's own cells.
+- Of the rows that the server returned for that table and entity, a label has the latest whose stamp
+  plus the delay is at or before its time: `found`, the row's stamp and its values. If that's older
+  than the maximum age, it has `expired`, the stamp and empty cells. If there's no such row, it has
+  `missing` and empty cells. The other tables play no part in this.
+- The header has the labels' columns and then, under each table's prefix, `feature_status`,
+  `feature_time` and the server's feature names, with no name twice. Every row has its cells in that
+  order.
+- In every row, a table's `feature_time` is empty or at least its delay before `time`. Where the
+  table has a value, there's a `feature_time`, and it's no more than the maximum age before `time`.
+- The report has one line for each label and table with no values, by label and then by table. Then
+  it has one for each warning, and then the right counts for each table.
+- Once the training file's text is ready, the bridge lists the snapshot folder and each table's
+  folder. Each entry is hidden, is one of the tables, is one that the server says it read, or has a
+  warning that it wasn't read.
 - The labels file has a warning if the text that was read doesn't end in a line feed, and so does
   each snapshot of which the server says that. Nothing else gets a warning, and they're in order.
-- No request follows a rejected response, and nothing is saved after one.
+- No request follows a rejected response, even for another table, and nothing is saved after one.
 - The bridge changes no file except by saving `--out`. Once the text is ready, and before it saves,
   it checks that this isn't the labels file, inside the snapshot folder, or the file or pipe that
   gets the report.
@@ -80,8 +126,8 @@ meaning of CSV and of RFC 3339 from Stet's library. They don't say that a run su
 ## What's checked on every run
 - A response is rejected as it arrives if a row is stamped after the requested time, if a row is for
   an entity that wasn't requested, or if the rows aren't in entity-then-time order. The run then
-  ends, and the training file is left as it was. The same happens if a row that a label needs doesn't
-  have one value for each feature.
+  ends, and the training file is left as it was. The same happens if a row that a label needs
+  doesn't have one value for each feature.
 - The Python module runs in a sandbox. It can read the snapshot folder and the system's folders,
   such as all of /usr, and it can't write files or use the network.
 
@@ -92,12 +138,15 @@ meaning of CSV and of RFC 3339 from Stet's library. They don't say that a run su
 - That Python and Stet read a time as the same instant, on over 14,000 spellings, and that both
   refuse one that they'd have to guess at or round.
 - That good input is accepted. The built program is compared with a plain model on 55,000 labels,
-  with snapshots in every order of their columns.
+  with snapshots in every order of their columns, and on some 50 runs with drawn tables and spans.
+  There each table's cells are also compared with those of a run on its folder alone.
+- Which names and spans are accepted, that a second span or one for an unknown table is refused, and
+  that the server and the bridge both take a table's name to mean that subfolder.
 - That a run stays quick with 200,000 features, label columns, entities or rows for one entity, or
-  with 20,000 snapshots or files that aren't read.
-- What a report line says, including its line number or its file's name, that no warning is repeated,
-  that times are written in UTC, the error messages, and which exit code a failure gets, including a
-  crash in any call to the server.
+  with 20,000 snapshots or files that aren't read, or with 5,000 tables.
+- What a report line says, including its line number or its file's name, that no warning is
+  repeated, that times are written in UTC, the error messages, and which exit code a failure gets,
+  including a crash in any call to the server.
 - That the server is given the `--snapshots` folder, and that its sandbox refuses writes, the team's
   other files, links that lead to them, and TCP, UDP and Unix sockets.
 - That a kill, a power loss or a failing disk leaves the old training file or the whole new one, and

@@ -1,5 +1,9 @@
 # Notes
 
+## Open question
+- Should `--report` be allowed inside the snapshot folder? It's refused there, as `--out` is, since
+  it could replace a snapshot (rule 5), or leave an entry that the report doesn't name (rule 7).
+
 ## Rules that must always hold
 1. An event never sees a feature from after its own time, or from another entity.
 2. From each table, an event gets the latest row that was known at its time, unless that row has
@@ -8,7 +12,8 @@
    marked missing or expired and reported, and the exit code is still 0.
 4. A response is rejected as it arrives if it has a row stamped after the requested time, or if its
    rows aren't in entity-then-time order. That ends the run, and nothing is written.
-5. A run never leaves half a training file, and never overwrites its own inputs.
+5. A run never leaves half a training file or half a report file, and never overwrites its own
+   inputs.
 6. The Python module can read the snapshot folder, and none of the team's other files, as long as
    they're outside the system's folders, such as all of /usr, which stay readable.
 7. When a run succeeds, everything directly in the snapshot folder or in a table's folder was read,
@@ -20,6 +25,11 @@
 11. Each table's cells are those that a run on it alone would give.
 12. With no `--table`, `--delay` or `--max-age`, nothing has a table's prefix, nothing expires, and
     those options cost no time.
+13. With `--report`, exit code 0 means that its file holds the whole report, byte for byte what the
+    run would print without the option.
+14. Every warning and count is printed, with or without `--report`. With it, nothing else is.
+15. A run that stops on a bad option, a bad input or a rejected response doesn't create or change
+    the report file.
 
 ## Other rules
 - A label gets one whole row of each table. An empty cell in that row isn't filled in from an older
@@ -58,8 +68,12 @@
 - In a warning's name, each sequence of bytes that isn't UTF-8 is shown as one U+FFFD.
 - Features are written in the column order of the snapshot whose name sorts first.
 - A run is refused if the training file would have two columns with the same name.
-- `--out` can't be the labels file or inside the snapshot folder, even by way of a link. Nor can it
-  be standard output, which gets the report, unless that's a device such as a terminal or /dev/null.
+- `--out` and `--report` can't be the labels file, inside the snapshot folder or the same file as
+  each other, even by way of a link. Nor can either be standard output. Those are exit 1, with
+  nothing saved. A device such as a terminal or /dev/null keeps nothing, so it can be shared.
 - Cells are written as they were read, even ones that a spreadsheet would run as formulas.
   `feature_time` is in UTC, and lines end in LF.
-- The report is printed after the training file is saved, so the file stays if printing fails.
+- The training file is saved first, then the report file, and printing comes last. What was saved
+  stays if a later step fails, so a run that fails or is killed can leave the new training file
+  beside the old report.
+- The report file's folder isn't created. If it's missing, that's only found at the save.

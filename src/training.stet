@@ -209,8 +209,12 @@ spec fn counts_of(part: Joined) -> [u8] {
     }
 }
 
-// True if the text has the lines about each label, in order, then one for each warning, and then
-// each table's counts.
+// A line for each warning, and then each table's counts.
+pub spec fn summary_of(joined: [Joined], noticed: [Warning]) -> [u8] {
+  noticed.flat_map(warning => warning.line().bytes) + joined.flat_map(part => counts_of(part))
+}
+
+// True if the text has the lines about each label, in order, and then the summary.
 pub spec fn is_report_of(
   text: [u8],
   events: [Label],
@@ -221,8 +225,7 @@ pub spec fn is_report_of(
   (every part in joined { part.features.size == events.size })
     and text
       == range_list(0, events.size).flat_map(at => lines_about(at, events, joined))
-        + noticed.flat_map(warning => warning.line().bytes)
-        + joined.flat_map(part => counts_of(part))
+        + summary_of(joined, noticed)
 }
 
 fn missing_line(label: Label) -> Text {
@@ -253,6 +256,27 @@ fn counts_line(part: Joined) -> Text {
   counts + ", {expired} expired\n"
 }
 
+// The end of the report, which has no line about any one label.
+pub fn summary(joined: [Joined], noticed: [Warning]) -> Text {
+  claim result.bytes == summary_of(joined, noticed)
+
+  var text = ""
+  for at, warning in noticed {
+    invariant text.bytes == noticed[..at].flat_map(done => done.line().bytes)
+
+    text.add(warning.line())
+  }
+
+  spec warning_lines = text
+  for number, part in joined {
+    invariant text.bytes == warning_lines.bytes + joined[..number].flat_map(done => counts_of(done))
+
+    text.add(counts_line(part))
+  }
+
+  text
+}
+
 pub fn report(events: [Label], joined: [Joined], noticed: [Warning]) -> Text {
   proved require every part in joined { part.features.size == events.size }
   claim is_report_of(result, events, joined, noticed)
@@ -274,20 +298,6 @@ pub fn report(events: [Label], joined: [Joined], noticed: [Warning]) -> Text {
     }
   }
 
-  spec label_lines = text
-  for at, warning in noticed {
-    invariant text.bytes == label_lines.bytes + noticed[..at].flat_map(done => done.line().bytes)
-
-    text.add(warning.line())
-  }
-
-  spec all_but_counts = text
-  for number, part in joined {
-    invariant text.bytes
-      == all_but_counts.bytes + joined[..number].flat_map(done => counts_of(done))
-
-    text.add(counts_line(part))
-  }
-
+  text.add(summary(joined, noticed))
   text
 }

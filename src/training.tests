@@ -65,6 +65,19 @@ test "the report goes by label, and then by table" {
     """
 }
 
+test "the summary has the warnings and the counts, and no line about a label" {
+  joined = [visits(), part("warning", ["x", "y"])]
+  noticed = [Warning { name: copy "notes.txt".bytes, problem: :not_read }]
+  expect summary(joined, noticed) == """
+    warning: notes.txt is in the snapshot folder, but wasn't read
+    visits: 3 labels: 1 found, 2 missing
+    warning: 3 labels: 1 found, 2 missing
+
+    """
+
+  expect report(sample().labels, joined, noticed).ends_with(summary(joined, noticed))
+}
+
 test "an expired row has its stamp written and reported, and no values" {
   stale = Joined {
     ..part(none, ["x", "y"]),

@@ -104,36 +104,39 @@ claim before io.save(path, _, _) {
     path == options.out.path()
       and training.to_csv returned _
       and after training.to_csv(_, _) returned _ {
-        is_apart_from_inputs(options) and is_apart_from_report(options)
+        is_apart_from_inputs(path, options) and is_apart_from_standard_output(path)
       }
   }
 }
 
-spec fn is_apart_from_inputs(options: Options) -> Bool {
-  io.is_same_file(options.out.path(), options.labels.path()) returned false
-    and any file_details.resolve_link(out) returned target {
-      out == options.out.path() and io.is_within(target, options.snapshots.path()) returned false
+spec fn is_apart_from_inputs(output: Path, options: Options) -> Bool {
+  io.is_same_file(output, options.labels.path()) returned false
+    and any file_details.resolve_link(link) returned target {
+      link == output and io.is_within(target, options.snapshots.path()) returned false
     }
 }
 
-// A device such as a terminal or /dev/null keeps nothing, so it can take both.
-spec fn is_apart_from_report(options: Options) -> Bool {
-  io.is_same_file(options.out.path(), standard_output) returned false
-    or any io.stat(path) returned stat { path == options.out.path() and stat?.kind == :char_device }
+// A device such as a terminal or /dev/null keeps nothing, so it can take more than one output.
+spec fn is_device(output: Path) -> Bool {
+  any io.stat(path) returned stat { path == output and stat?.kind == :char_device }
 }
 
-fn check_output(options: Options) {
+spec fn is_apart_from_standard_output(output: Path) -> Bool {
+  io.is_same_file(output, standard_output) returned false or is_device(output)
+}
+
+// `option` is the one that names `output`.
+fn check_output(option: Str, output: Path, options: Options) {
   claim if succeeds {
-    is_apart_from_inputs(options) and is_apart_from_report(options)
+    is_apart_from_inputs(output, options) and is_apart_from_standard_output(output)
   }
 
-  if io.is_same_file(options.out.path(), options.labels.path()) {
-    fail Failure.bad_file("--out would overwrite the labels")
+  if io.is_same_file(output, options.labels.path()) {
+    fail Failure.bad_file("{option} would overwrite the labels")
   }
 
-  if io.is_same_file(options.out.path(), standard_output)
-      and io.stat(options.out.path())?.kind != :char_device {
-    fail Failure.bad_file("--out is standard output, where the report goes")
+  if io.is_same_file(output, standard_output) and io.stat(output)?.kind != :char_device {
+    fail Failure.bad_file("{option} is standard output, where the report goes")
   }
 
   // For a missing folder, is_within would look at its parents, which the limits don't allow.
@@ -141,8 +144,8 @@ fn check_output(options: Options) {
   if not io.exists(snapshots) { fail io.error(snapshots, :missing) }
 
   // A save follows a link to a file that doesn't exist yet, but is_within doesn't.
-  if io.is_within(file_details.resolve_link(options.out.path()), snapshots) {
-    fail Failure.bad_file("--out is inside the snapshot folder")
+  if io.is_within(file_details.resolve_link(output), snapshots) {
+    fail Failure.bad_file("{option} is inside the snapshot folder")
   }
 }
 
@@ -267,7 +270,7 @@ fn list_folders(snapshot_folder: Path, joined: [Joined]) -> List<Folder> {
 
 fn run(options: Options) {
   chosen = tables.choose(options.table_names, options.delays, options.max_ages)
-  check_output(options)
+  check_output("--out", options.out.path(), options)
   file = read_labels(options)
   joined = join_tables(grants.readable(options.snapshots.path()), chosen, file)
   text = training.to_csv(file, joined)
@@ -277,7 +280,7 @@ fn run(options: Options) {
   noticed = warnings.for_inputs(file, list_folders(options.snapshots.path(), joined))
 
   // A link may have changed since the first check, which only saves the user a long wait.
-  check_output(options)
+  check_output("--out", options.out.path(), options)
   io.save(options.out.path(), text)
   io.write_stdout(training.report(file.labels, joined, noticed))
 }

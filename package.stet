@@ -5,4 +5,4 @@ foreign src/features sandboxed
 // All that this program may access. If its code needs more, stet check says what to add.
 limits src/main.stet
   may read $--labels, $--snapshots, /dev/stdout
-  may edit $--out
+  may edit $--out, $--report

@@ -1,4 +1,4 @@
-// bridge --snapshots FOLDER --labels FILE --out FILE
+// bridge --snapshots FOLDER --labels FILE --out FILE [--report FILE]
 //        [--table NAME]... [--delay [NAME=]SPAN]... [--max-age [NAME=]SPAN]...
 //
 // Joins labeled events to the features that the Python server had for them at the time.
@@ -23,6 +23,7 @@ data Options {
   snapshots: cli.File,             // the folder of feature snapshots
   labels: cli.File,                // the labeled events, as CSV
   out: cli.File,                   // where to save the training file
+  report: cli.File?,               // save the report here, and print only its warnings and counts
   table_names: List<tables.Name>,  // a subfolder to join as a table, in place of the folder itself
   delays: List<Text>,              // how long after its stamp a row is known, such as 6h
   max_ages: List<Text>,            // how long after its stamp a row expires, such as 7d
@@ -30,6 +31,7 @@ data Options {
 
 Options is cli.Cli {
   snapshots as "--snapshots FOLDER"
+  report as "--report FILE"
   table_names as "--table NAME"
   delays as "--delay [NAME=]SPAN"
   max_ages as "--max-age [NAME=]SPAN"
@@ -136,7 +138,8 @@ fn check_output(option: Str, output: Path, options: Options) {
   }
 
   if io.is_same_file(output, standard_output) and io.stat(output)?.kind != :char_device {
-    fail Failure.bad_file("{option} is standard output, where the report goes")
+    printed = if options.report is none { "report" } else { "summary" }
+    fail Failure.bad_file("{option} is standard output, where the {printed} goes")
   }
 
   // For a missing folder, is_within would look at its parents, which the limits don't allow.
@@ -147,6 +150,26 @@ fn check_output(option: Str, output: Path, options: Options) {
   if io.is_within(file_details.resolve_link(output), snapshots) {
     fail Failure.bad_file("{option} is inside the snapshot folder")
   }
+}
+
+fn check_report(report: Path, options: Options) {
+  check_output("--report", report, options)
+  if is_same_place(report, options.out.path()) and io.stat(report)?.kind != :char_device {
+    fail Failure.bad_file("--report would overwrite the training file")
+  }
+}
+
+// Unlike is_same_file alone, this also works for a file that hasn't been saved yet.
+fn is_same_place(first: Path, second: Path) -> Bool {
+  if io.is_same_file(first, second) { return true }
+  first_target = file_details.resolve_link(first)
+  second_target = file_details.resolve_link(second)
+  io.is_within(first_target, second_target) and io.is_within(second_target, first_target)
+}
+
+fn check_outputs(options: Options) {
+  check_output("--out", options.out.path(), options)
+  if options.report is some(report) { check_report(report.path(), options) }
 }
 
 fn read_labels(options: Options) -> LabelFile {
@@ -270,7 +293,7 @@ fn list_folders(snapshot_folder: Path, joined: [Joined]) -> List<Folder> {
 
 fn run(options: Options) {
   chosen = tables.choose(options.table_names, options.delays, options.max_ages)
-  check_output("--out", options.out.path(), options)
+  check_outputs(options)
   file = read_labels(options)
   joined = join_tables(grants.readable(options.snapshots.path()), chosen, file)
   text = training.to_csv(file, joined)
@@ -280,9 +303,18 @@ fn run(options: Options) {
   noticed = warnings.for_inputs(file, list_folders(options.snapshots.path(), joined))
 
   // A link may have changed since the first check, which only saves the user a long wait.
-  check_output("--out", options.out.path(), options)
+  check_outputs(options)
   io.save(options.out.path(), text)
-  io.write_stdout(training.report(file.labels, joined, noticed))
+
+  report = training.report(file.labels, joined, noticed)
+  if options.report is some(report_file) {
+    // That save took time. And on a disk that ignores case, only now can a clash with it be seen.
+    check_report(report_file.path(), options)
+    io.save(report_file.path(), report)
+    io.write_stdout(training.summary(joined, noticed))
+  } else {
+    io.write_stdout(report)
+  }
 }
 
 fn report_error(exit_code: u8, message: Str) -> u8 {

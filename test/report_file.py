@@ -1,0 +1,179 @@
+#!/usr/bin/env python3
+"""Runs the built program with --report, and checks what it saves, what it prints and what it leaves alone."""
+import os
+import pathlib
+import subprocess
+import tempfile
+import unittest
+
+PROGRAM, HOME = os.environ["PROGRAM"], os.getcwd()
+SNAPSHOT = "entity,time,n\nann,2026-03-01T00:00:00Z,3\nbob,2026-03-04T00:00:00Z,1\n"
+LABELS = "entity,time\nann,2026-03-02T00:00:00Z\ncy,2026-03-05T12:00:00Z\n"
+MISSING = "line 3: no feature for cy at or before 2026-03-05T12:00:00Z\n"
+COUNTS = "2 labels: 1 found, 1 missing\n"
+
+
+def write(files):
+    for path, text in files.items():
+        pathlib.Path(path).parent.mkdir(parents=True, exist_ok=True)
+        pathlib.Path(path).write_text(text)
+
+
+def read(path):
+    return pathlib.Path(path).read_bytes().decode()
+
+
+def all_files():
+    return {str(path): read(path) for path in pathlib.Path().rglob("*") if path.is_file()}
+
+
+def start_with(files):
+    """Moves to a new folder that holds just these files."""
+    os.chdir(tempfile.mkdtemp(dir=HOME))
+    write(files)
+
+
+def bridge(options, out="o.csv", stdout=subprocess.PIPE):
+    command = [PROGRAM, "--snapshots", "s", "--labels", "l.csv", "--out", out, *options.split()]
+    result = subprocess.run(command, stdout=stdout, stderr=subprocess.PIPE, text=True, timeout=60)
+    return result.returncode, result.stdout, result.stderr
+
+
+class Case(unittest.TestCase):
+    def setUp(self):
+        start_with({"s/a.csv": SNAPSHOT, "l.csv": LABELS})
+
+    def assert_refused(self, options, exit_code, message, out="o.csv"):
+        with self.subTest(options, out=out):
+            before = all_files()
+            self.assertEqual(bridge(options, out), (exit_code, "", f"bridge: {message}\n"))
+            self.assertEqual(all_files(), before)
+
+
+class Saved(Case):
+    def assert_summary(self, options, summary, report="r.txt"):
+        """The report file is the only difference on disk from a run without it, and holds what that run prints."""
+        self.assertEqual(bridge(f"--report {report} {options}"), (0, summary, ""))
+        files = all_files()
+        os.remove("o.csv")
+        self.assertEqual(bridge(options), (0, read(report), ""))
+        self.assertEqual(all_files(), files)
+
+    def test_only_the_warnings_and_counts_are_printed(self):
+        write({"s/notes.txt": "x\n"})
+        summary = "warning: notes.txt is in the snapshot folder, but wasn't read\n" + COUNTS
+        self.assert_summary("", summary)
+        self.assertEqual(read("r.txt"), MISSING + summary)
+
+    def test_an_old_report_is_replaced_even_if_nothing_is_missing(self):
+        write({
+            "l.csv": "entity,time\nbob,2026-03-04T00:00:00Z\n",
+            "logs/r.txt": "last night's report, which was longer than this one will be\n",
+        })
+        self.assert_summary("", "1 label: 1 found, 0 missing\n", "logs/r.txt")
+
+    def test_several_tables_with_a_delay_and_a_maximum_age(self):
+        start_with({
+            "s/orders/a.csv": "entity,time,n\nann,2026-03-08T00:00:00Z,4\nbob,2026-03-01T00:00:00Z,1\n",
+            "s/orders/old.csv.gz": "x",
+            "s/visits/a.csv": "entity,time,n\nann,2026-03-09T23:00:00Z,2\nbob,2026-03-09T00:00:00Z,7",
+            "l.csv": "entity,time\nann,2026-03-10T00:00:00Z\nbob,2026-03-10T00:00:00Z",
+        })
+        self.assert_summary(
+            "--table orders --table visits --max-age orders=7d --delay visits=6h",
+            "warning: the labels file has no final line break, so it may be cut short\n"
+            "warning: orders/old.csv.gz is in the snapshot folder, but wasn't read\n"
+            "warning: visits/a.csv has no final line break, so it may be cut short\n"
+            "orders: 2 labels: 1 found, 0 missing, 1 expired\n"
+            "visits: 2 labels: 1 found, 1 missing\n",
+        )
+
+    def test_a_table_named_warning_does_not_get_its_labels_printed(self):
+        start_with({"s/warning/a.csv": SNAPSHOT, "l.csv": LABELS})
+        self.assert_summary("--table warning", f"warning: {COUNTS}")
+
+    def test_no_labels(self):
+        write({"l.csv": "entity,time\n"})
+        self.assert_summary("--max-age 1d", "0 labels: 0 found, 0 missing, 0 expired\n")
+
+    def test_it_can_be_a_link_or_share_the_training_file_s_name(self):
+        os.mkdir("logs")
+        os.symlink("logs/new.txt", "link.txt")
+        for report in ["link.txt", "logs/o.csv", "o.csv.txt", "logs/./r.txt", os.path.abspath("s.txt")]:
+            with self.subTest(report):
+                self.assert_summary("", COUNTS, report)
+        self.assertEqual(read("logs/new.txt"), MISSING + COUNTS)
+
+    def test_it_can_be_thrown_away(self):
+        for out in ["o.csv", os.devnull]:
+            self.assertEqual(bridge(f"--report {os.devnull}", out), (0, COUNTS, ""))
+
+
+class Failures(Case):
+    def test_a_bad_option_or_input_neither_creates_nor_changes_it(self):
+        for old_report in [{}, {"r.txt": "old"}]:
+            start_with({"s/a.csv": SNAPSHOT, "l.csv": LABELS, **old_report})
+            self.assert_refused("--report r.txt --delay 2h --max-age 1h", 2, "--max-age is less than --delay (see --help)")
+            self.assert_refused("--report r.txt --table t", 1, "t: s/t: No such file or directory")
+            self.assert_refused("--report r.txt", 1, "nowhere/o.csv: no such file or folder", out="nowhere/o.csv")
+            write({"l.csv": "entity,time\nann,yesterday\n"})
+            self.assert_refused("--report r.txt", 1, "l.csv: line 2: expected a time such as 2026-03-01T09:30:00Z")
+
+    def test_it_needs_a_value(self):
+        self.assert_refused("--report", 2, "--report needs a value after it: FILE (see --help)")
+        self.assert_refused("--report=", 2, "--report: the path is empty (see --help)")
+
+    def test_if_it_cannot_be_saved_nothing_is_printed_and_the_training_file_stays(self):
+        os.mkdir("folder")
+        os.symlink("folder", "link")
+        for report, reason in [
+            ("nowhere/report.txt", "no such file or folder"),
+            ("folder", "it's a folder"),
+            ("link", "it's a folder"),
+            ("/dev/full", "the disk is full"),
+        ]:
+            with self.subTest(report):
+                write({"o.csv": "old"})
+                self.assertEqual(bridge(f"--report {report}"), (1, "", f"bridge: {report}: {reason}\n"))
+                self.assertTrue(read("o.csv").endswith("cy,2026-03-05T12:00:00Z,missing,,\n"))
+
+    def test_it_stays_if_the_summary_cannot_be_printed(self):
+        with open("/dev/full", "w") as full:
+            self.assertEqual(bridge("--report r.txt", stdout=full)[0], 1)
+        self.assertEqual(read("r.txt"), MISSING + COUNTS)
+
+
+class Clashes(Case):
+    def test_it_cannot_be_the_labels(self):
+        os.symlink("l.csv", "soft")
+        os.link("l.csv", "hard")
+        for report in ["l.csv", "./l.csv", "soft", "hard"]:
+            self.assert_refused(f"--report {report}", 1, "--report would overwrite the labels")
+
+    def test_it_cannot_be_in_the_snapshot_folder(self):
+        os.symlink("s", "folder")
+        os.symlink("s/new.txt", "to_new")
+        for report in ["s/a.csv", "s/r.txt", "folder/r.txt", "to_new"]:
+            self.assert_refused(f"--report {report}", 1, "--report is inside the snapshot folder")
+
+    def test_it_cannot_be_the_training_file_even_before_that_exists(self):
+        os.mkdir("out")
+        os.symlink("out", "folder")
+        os.symlink("o.csv", "out/link")
+        os.symlink("folder/link", "chain")
+        for old_file in [{}, {"out/o.csv": "old"}]:
+            write(old_file)
+            for other in ["out/o.csv", "out/../out/o.csv", os.path.abspath("out/o.csv"), "folder/o.csv", "out/link", "chain"]:
+                for out, report in [("out/o.csv", other), (other, "out/o.csv")]:
+                    self.assert_refused(f"--report {report}", 1, "--report would overwrite the training file", out)
+
+    def test_it_cannot_be_where_the_summary_goes(self):
+        message = "--report is standard output, where the summary goes"
+        self.assert_refused("--report /dev/stdout", 1, message)
+        write({"log.txt": "earlier steps\n"})
+        with open("log.txt", "a") as log:
+            self.assertEqual(bridge("--report log.txt", stdout=log), (1, None, f"bridge: {message}\n"))
+        self.assertEqual(read("log.txt"), "earlier steps\n")
+
+
+unittest.main()

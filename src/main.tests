@@ -185,3 +185,12 @@ test "a response that doesn't fit the columns is rejected" with scenarios {
 test "whatever fails, the training file is the old one or the new one" with scenarios {
   with_tool(() => check_all_or_nothing(each(command, tables_command)))
 }
+
+test "whatever fails, the report file is the old one or the whole new one" with scenarios {
+  with_tool(() => {
+    // The two saves aren't one change, so this starts with the training file already up to date.
+    expect run_command(command).exit_code == 0
+    if each(true, false) { write_file("report.txt", "old") }
+    check_all_or_nothing("{command} --report report.txt")
+  })
+}

@@ -153,6 +153,12 @@ def check(entity_count, names=(), delays={}, max_ages={}):
     for got, wanted in zip(saved + printed, expected + report, strict=True):
         assert got == wanted, f"with {options}, got {got}, but the model has {wanted}"
 
+    # With --report, the same report is saved, and only the counts are printed, since nothing gets a warning.
+    os.remove("training.csv")
+    assert bridge("snapshots", [*options, "--report=report.txt"]) == (0, report[-len(tables) :], expected), options
+    with open("report.txt", encoding="utf-8", newline="") as file:
+        assert file.read() == "".join(f"{line}\n" for line in report), options
+
     # Each table's cells are those of a run on its folder alone.
     for number, name in enumerate(names):
         spans = [f"--delay={delay[name]}"] + ([f"--max-age={max_age[name]}"] if max_age[name] else [])

@@ -19,17 +19,19 @@ pathlib.Path("snapshots/1.csv").write_text(
     "entity,time,spend\nann,2026-03-01T00:00:00Z,1\nann,2026-03-02T00:00:00.000000001Z,2\nbob,2026-03-01T00:00:00Z,3\n"
 )
 pathlib.Path("labels.csv").write_text("entity,time\nann,2026-03-02T00:00:00Z\nbob,2026-03-02T00:00:00Z\n")
-training = pathlib.Path("training.csv")
+training, report = pathlib.Path("training.csv"), pathlib.Path("report.txt")
 
 
 def expect_patched(patch, exit_code, message, options=()):
     """Runs the bridge with `patch` added to the module, and returns what went to standard error."""
     module.write_text(f"{original}\n{patch}")
     training.write_text("old")
+    report.write_text("old")
     command = [copy, "--snapshots", "snapshots", "--labels", "labels.csv", "--out", training, *options]
     result = subprocess.run(command, capture_output=True, text=True)
     assert result.returncode == exit_code and message in result.stdout + result.stderr, (patch, result)
     assert (training.read_text() == "old") == (result.stdout == "") == (exit_code != 0), patch
+    assert (report.read_text() != "old") == (exit_code == 0 and "--report" in options), patch
     return result.stderr
 
 
@@ -76,6 +78,14 @@ expect("open('snapshots/1.csv').read() and honest()", 0, "2 found")
 expect("open('snapshots/1.csv', 'a')", 1, "PermissionError")
 expect("open('labels.csv')", 1, "PermissionError")
 expect("open('training.csv')", 1, "PermissionError")
+
+# A fault leaves the report file alone too, and the module can't get at it.
+REPORT = ["--report", report]
+expect("honest()", 0, "2 labels: 2 found, 0 missing", REPORT)
+expect("honest()[::-1]", 3, BROKEN_RULE, REPORT)
+expect("os._exit(0)", 1, "fetching the features stopped", REPORT)
+expect("open('report.txt')", 1, "PermissionError", REPORT)
+expect("open('report.txt', 'w')", 1, "PermissionError", REPORT)
 
 # The sandbox holds by itself against a link that leads out, even if the module doesn't look first.
 os.symlink("../labels.csv", "snapshots/link")

@@ -24,17 +24,17 @@ def all_files():
     return {path: path.read_bytes() for path in pathlib.Path().rglob("*") if path.is_file()}
 
 
-def bridge(snapshots="snapshots", out="training.csv", stdout=subprocess.PIPE):
-    command = [PROGRAM, "--snapshots", snapshots, "--labels", "labels.csv", "--out", out]
+def bridge(snapshots="snapshots", out="training.csv", stdout=subprocess.PIPE, options=()):
+    command = [PROGRAM, "--snapshots", snapshots, "--labels", "labels.csv", "--out", out, *options]
     return subprocess.run(command, stdout=stdout, stderr=subprocess.PIPE, text=True, timeout=60)
 
 
-def bridge_during(change):
+def bridge_during(change, options=()):
     """Calls `change` while the bridge is reading its labels, which come through a pipe to hold it there."""
     os.rename("labels.csv", "labels.kept")
     os.mkfifo("labels.csv")
     with concurrent.futures.ThreadPoolExecutor() as pool:
-        run = pool.submit(bridge)
+        run = pool.submit(bridge, options=options)
         with open("labels.csv", "w") as pipe:
             os.rename("labels.kept", "labels.csv")
             change()
@@ -131,6 +131,20 @@ class Output(Case):
                 result = bridge_during(lambda: os.symlink(target, "training.csv"))
                 self.assertEqual((result.returncode, result.stderr), (1, f"bridge: {message}\n"))
                 os.remove("training.csv")
+                self.assertEqual(all_files(), before)
+
+    def test_the_report_file_cannot_become_a_link_to_another_file_during_the_run(self):
+        for target, message in [
+            ("labels.csv", "--report would overwrite the labels"),
+            ("snapshots/1.csv", "--report is inside the snapshot folder"),
+            ("training.csv", "--report would overwrite the training file"),
+        ]:
+            with self.subTest(target):
+                self.setUp()
+                before = all_files()
+                result = bridge_during(lambda: os.symlink(target, "report.txt"), ["--report", "report.txt"])
+                self.assertEqual((result.returncode, result.stderr), (1, f"bridge: {message}\n"))
+                os.remove("report.txt")
                 self.assertEqual(all_files(), before)
 
     def test_it_cannot_be_where_the_report_goes(self):

@@ -64,10 +64,10 @@ spec fn are_inputs_of(file: LabelFile, chosen: [Table], options: Options) -> Boo
     }
 }
 
-// What's saved is the training file for those, and no row of it has a value that's too new or too
-// old. The claims on join_tables and join_table say what each table holds.
+// What's saved first is the training file for those, and no row of it has a value that's too new or
+// too old. The claims on join_tables and join_table say what each table holds.
 claim before io.save(_, text, _) {
-  any cli.read<Options>(_, _, _, _, _) returned options {
+  io.save called or any cli.read<Options>(_, _, _, _, _) returned options {
     any join_tables(_, chosen, file) returned joined {
       are_inputs_of(file, chosen, options)
         and joined.size == chosen.size
@@ -80,7 +80,7 @@ claim before io.save(_, text, _) {
 }
 
 // The report is about those same labels and tables, and what was in their folders once the training
-// file's text was ready. It's printed once the file is saved.
+// file's text was ready. It's given once that file is saved.
 claim before io.write_stdout(text) {
   io.save returned _ and any cli.read<Options>(_, _, _, _, _) returned options {
     any join_tables(_, chosen, file) returned joined {
@@ -90,25 +90,58 @@ claim before io.write_stdout(text) {
           any list_folders(path, parts) returned folders {
             path == options.snapshots.path()
               and parts == joined
-              and promises.is_report(text, file, joined, folders)
+              and is_report_given(text, options, file, joined, folders)
           }
         }
     }
   }
 }
 
-// The only change to a file is an atomic save of --out. It was seen to be used for nothing else
-// once the text was ready, so none of the run's slow work comes between that look and the save.
+// True if the whole report is what's printed, or else it was the last thing saved, as --report, and
+// what's printed is its summary.
+spec fn is_report_given(
+  printed: [u8],
+  options: Options,
+  file: LabelFile,
+  joined: [Joined],
+  folders: [Folder],
+) -> Bool {
+  match options.report {
+    none => promises.is_report(printed, file, joined, folders)
+    some(report) => promises.is_summary(printed, file, joined, folders)
+      and last io.save(path, saved, _) returned _
+      and path == report.path()
+      and promises.is_report(saved, file, joined, folders)
+  }
+}
+
+// The only changes to files are an atomic save of --out and then, if that succeeded, one of
+// --report. Both come before anything is printed. Each was seen to be used for nothing else once
+// the text was ready, so none of the run's slow work comes between that look and the save.
 claim never uses files except [files.read, io.save]
+
+claim before io.save(_, _, _) {
+  io.save.calls.size <= 1 and io.save never failed and io.write_stdout never called
+}
 
 claim before io.save(path, _, _) {
   any cli.read<Options>(_, _, _, _, _) returned options {
-    path == options.out.path()
+    (if io.save called { is_report_file(path, options) } else { path == options.out.path() })
       and training.to_csv returned _
       and after training.to_csv(_, _) returned _ {
         is_apart_from_inputs(path, options) and is_apart_from_standard_output(path)
       }
   }
+}
+
+// True if --report names this path, and since the training file was saved, it was seen not to be
+// that.
+spec fn is_report_file(path: Path, options: Options) -> Bool {
+  options.report is some(report)
+    and path == report.path()
+    and after io.save(saved, _, _) returned _ {
+      io.is_same_file(path, saved) returned false or is_device(path)
+    }
 }
 
 spec fn is_apart_from_inputs(output: Path, options: Options) -> Bool {
@@ -322,7 +355,8 @@ fn report_error(exit_code: u8, message: Str) -> u8 {
 }
 
 fn main() -> u8 {
-  // Apart from --help, it only reports success if it has saved the file and printed the report.
+  // Apart from --help, it only reports success if it has saved the training file and printed. The
+  // rules at the top say what's printed, and that any report file is saved before that.
   claim if result == 0 {
     cli.read<Options> failed cli.Error { reason: :help, .. }
       or (io.save returned _ and io.write_stdout returned _)

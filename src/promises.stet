@@ -68,6 +68,13 @@ pub spec fn is_report(text: [u8], file: LabelFile, joined: [Joined], folders: [F
   }
 }
 
+// True if `text` has all of that report's warnings and counts, and nothing else.
+pub spec fn is_summary(text: [u8], file: LabelFile, joined: [Joined], folders: [Folder]) -> Bool {
+  any warnings.for_inputs(_, _) returned noticed {
+    warnings.are_for_inputs(noticed, file, folders) and text == training.summary_of(joined, noticed)
+  }
+}
+
 // How long before the label's time the stamp is, in nanoseconds.
 spec fn age_of(feature_time: [u8], label_time: [u8]) -> Int? {
   (seconds, nanos, _) = try time.parsed_timestamp(feature_time)

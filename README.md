@@ -82,6 +82,21 @@ read", even a .csv file. The entries of a table's folder get the warnings above,
 `orders/old.csv.gz`, and all are ordered together. If a table can't be read or its response is
 rejected, the message names it, and nothing is saved.
 
+### Keeping the report in a file
+
+    out/main --snapshots s --labels labels.csv --out training.csv --report report.txt
+
+**`--report FILE`** saves the whole report as FILE, replacing any that's there. Only the report's
+warnings and counts are then printed:
+
+    warning: notes.txt is in the snapshot folder, but wasn't read
+    2 labels: 1 found, 1 missing
+
+- A run that stops on a bad option, a bad input or a rejected response leaves FILE as it was.
+- If FILE can't be saved, the exit code is 1 and nothing is printed. A training file that was already
+  saved stays.
+- FILE can't be the labels file, the training file, standard output or inside the snapshot folder.
+
 ### Size
 Everything is held in memory, though the server only holds one table at a time. Two million labels
 and two million snapshot rows took 35 to 55 seconds on a busy machine, and the larger of the two
@@ -115,10 +130,14 @@ claims name, in the terms of src/promises.stet.
 - The labels file has a warning if the text that was read doesn't end in a line feed, and so does
   each snapshot of which the server says that. Nothing else gets a warning, and they're in order.
 - No request follows a rejected response, even for another table, and nothing is saved after one.
-- The bridge changes no file except by saving `--out`. Once the text is ready, and before it saves,
-  it checks that this isn't the labels file, inside the snapshot folder, or the file or pipe that
-  gets the report.
-- Apart from `--help`, exit code 0 means that the file was saved and the report was printed.
+- The bridge changes no file except by saving `--out` and then, if that succeeded, `--report`. Once
+  the text is ready, and before it saves either, it checks that this isn't the labels file, inside
+  the snapshot folder, or the file or pipe that it prints to. Between the two saves, it checks that
+  they aren't the same file, unless that's a device.
+- Apart from `--help`, exit code 0 means that the training file was saved and the whole report was
+  printed. With `--report`, it means that the whole report was saved there, and that just its
+  warnings and counts were printed, all of them and in order. Nothing is printed until the saves
+  have succeeded.
 
 The proofs stop at the server's responses, and at the calls that read and write files. They take the
 meaning of CSV and of RFC 3339 from Stet's library. They don't say that a run succeeds.
@@ -139,7 +158,8 @@ meaning of CSV and of RFC 3339 from Stet's library. They don't say that a run su
   refuse one that they'd have to guess at or round.
 - That good input is accepted. The built program is compared with a plain model on 55,000 labels,
   with snapshots in every order of their columns, and on some 50 runs with drawn tables and spans.
-  There each table's cells are also compared with those of a run on its folder alone.
+  Each is run with and without `--report`, and each table's cells are also compared with those of a
+  run on its folder alone.
 - Which names and spans are accepted, that a second span or one for an unknown table is refused, and
   that the server and the bridge both take a table's name to mean that subfolder.
 - That a run stays quick with 200,000 features, label columns, entities or rows for one entity, or
@@ -150,5 +170,7 @@ meaning of CSV and of RFC 3339 from Stet's library. They don't say that a run su
 - That the server is given the `--snapshots` folder, and that its sandbox refuses writes, the team's
   other files, links that lead to them, and TCP, UDP and Unix sockets.
 - That a kill, a power loss or a failing disk leaves the old training file or the whole new one, and
-  that a link can't get `--out` past the check for an input. A link that's changed in the instant
-  between the last check and the save isn't noticed.
+  likewise the report file.
+- That a link can't get `--out` or `--report` past the check for an input, and that one file given as
+  both is refused before anything is saved. A link that's changed in the instant between the last
+  check and the save isn't noticed.

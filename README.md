@@ -93,8 +93,8 @@ warnings and counts are then printed:
     2 labels: 1 found, 1 missing
 
 - A run that stops on a bad option, a bad input or a rejected response leaves FILE as it was.
-- If FILE can't be saved, the exit code is 1 and nothing is printed. A training file that was already
-  saved stays.
+- If FILE can't be saved, the exit code is 1 and standard output is empty. A training file that was
+  already saved stays.
 - FILE can't be the labels file, the training file, standard output or inside the snapshot folder.
 
 ### Size

@@ -97,6 +97,10 @@ claim before io.write_stdout(text) {
   }
 }
 
+// It's printed once, and only the command-line parser prints anything else.
+claim before io.write_stdout(_) { io.write_stdout never called }
+claim never uses Stdout except [io.write_stdout, cli.read, cli.report]
+
 // True if the whole report is what's printed, or else it was the last thing saved, as --report, and
 // what's printed is its summary.
 spec fn is_report_given(

@@ -104,49 +104,58 @@ processes used 1.1 GB. Three tables of that size took two minutes and 1.6 GB.
 
 ## What's proved
 These hold for the whole command, from the text that it reads to the text that it writes, whatever
-the server answers. They're stated in src/main.stet, at its top and on the functions that those
-claims name, in the terms of src/promises.stet.
+the server answers. They're stated in src/main.stet, in the terms of src/promises.stet.
 
+The training file:
 - The tables are the ones that `--table` gives, in order. Each has its own delay and maximum age if
-  the command line gives them, and otherwise the ones for all tables, if any.
-- Read back as CSV, the training file has a header, and then one row for each row of the labels
-  file, in order, with the label's own cells unchanged.
-- For each table, the server loaded that table, and was asked about each label's entity, as of the
-  label's time or later. Both come from the label's own cells.
-- Of the rows that the server returned for that table and entity, a label has the latest whose stamp
-  plus the delay is at or before its time: `found`, the row's stamp and its values. If that's older
-  than the maximum age, it has `expired`, the stamp and empty cells. If there's no such row, it has
-  `missing` and empty cells. The other tables play no part in this.
+  it's given them, and otherwise the ones for all tables, if any.
+- Read back as CSV, the file has a header, and then one row for each label, in order, with the
+  label's own cells unchanged.
 - The header has the labels' columns and then, under each table's prefix, `feature_status`,
-  `feature_time` and the server's feature names, with no name twice. Every row has its cells in that
-  order.
+  `feature_time` and the server's feature names, with no name twice. Every row follows that order.
+- The server is asked to load each table. It's then asked for each label's entity, as of that
+  label's time or later.
+- From each table, a label gets the latest row that the server returned for its entity and that was
+  known at its time: `found`, the stamp and the values. If that row is older than the maximum age,
+  it gets `expired` and only the stamp. If there's no such row, it gets `missing` and empty cells.
+  The other tables play no part in this.
 - In every row, a table's `feature_time` is empty or at least its delay before `time`. Where the
   table has a value, there's a `feature_time`, and it's no more than the maximum age before `time`.
-- The report has one line for each label and table with no values, by label and then by table. Then
-  it has one for each warning, and then the right counts for each table.
-- Once the training file's text is ready, the bridge lists the snapshot folder and each table's
-  folder. Each entry is hidden, is one of the tables, is one that the server says it read, or has a
-  warning that it wasn't read.
-- The labels file has a warning if the text that was read doesn't end in a line feed, and so does
-  each snapshot of which the server says that. Nothing else gets a warning, and they're in order.
-- No request follows a rejected response, even for another table, and nothing is saved after one.
-- The bridge changes no file except by saving `--out` and then, if that succeeded, `--report`. Once
-  the text is ready, and before it saves either, it checks that this isn't the labels file, inside
-  the snapshot folder, or the file or pipe that it prints to. Between the two saves, it checks that
-  they aren't the same file, unless that's a device.
-- Apart from `--help`, exit code 0 means that the training file was saved and the whole report was
-  printed. With `--report`, it means that the whole report was saved there, and that just its
-  warnings and counts were printed, all of them and in order. Nothing is printed until the saves
-  have succeeded.
+- Once a response has been rejected, nothing more is asked, even of another table, and nothing is
+  saved.
 
-The proofs stop at the server's responses, and at the calls that read and write files. They take the
-meaning of CSV and of RFC 3339 from Stet's library. They don't say that a run succeeds.
+The report:
+- It has one line for each label and table with no values, by label and then by table. Then come the
+  warnings, in order, and then the right counts for each table.
+- After the join, the bridge lists the snapshot folder and each table's folder. An entry gets a
+  warning unless it's hidden, is one of the tables, or has the name of a file that the server says
+  it read.
+- The labels file gets a warning if it doesn't end in a line feed, and so does each snapshot that
+  the server says doesn't. There are no other kinds of warning.
+
+Saving and printing:
+- The bridge changes no file except by saving `--out` and then, if that succeeded, `--report`.
+- Neither is saved without a check, made after the join, that it isn't the labels file, inside the
+  snapshot folder or standard output. The report file is also checked not to be the training file.
+  A device such as a terminal or /dev/null can take more than one output.
+- Apart from `--help`, nothing goes to standard output until the saves have succeeded, and exit code
+  0 means that the training file was saved and the whole report was printed. With `--report`, it
+  means that the whole report was saved there, and just its warnings and counts were printed.
+
+What the proofs leave out:
+- They stop at the server's responses, so they don't say that those match the snapshots. If a table
+  changes during a run, a label can get a stale row or none, with no warning (see REVIEWS.md).
+- They stop at the calls that read the command line and that read and write files. They take the
+  meaning of CSV and of RFC 3339 from Stet's library.
+- They say which lines the report has, but only the counts' wording is proved.
+- They don't say that a run succeeds.
 
 ## What's checked on every run
 - A response is rejected as it arrives if a row is stamped after the requested time, if a row is for
   an entity that wasn't requested, or if the rows aren't in entity-then-time order. The run then
-  ends, and the training file is left as it was. The same happens if a row that a label needs
-  doesn't have one value for each feature.
+  ends, and the training file is left as it was.
+- A row that a label needs has to have one value for each feature. That's checked once all of its
+  table's responses are in, and ends the run in the same way.
 - The Python module runs in a sandbox. It can read the snapshot folder and the system's folders,
   such as all of /usr, and it can't write files or use the network.
 
@@ -160,6 +169,7 @@ meaning of CSV and of RFC 3339 from Stet's library. They don't say that a run su
   with snapshots in every order of their columns, and on some 50 runs with drawn tables and spans.
   Each is run with and without `--report`, and each table's cells are also compared with those of a
   run on its folder alone.
+- That each option sets what its name says, so that `--delay` isn't taken for `--max-age`.
 - Which names and spans are accepted, that a second span or one for an unknown table is refused, and
   that the server and the bridge both take a table's name to mean that subfolder.
 - That a run stays quick with 200,000 features, label columns, entities or rows for one entity, or

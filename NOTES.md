@@ -30,6 +30,8 @@
 14. Every warning and count is printed, with or without `--report`. With it, nothing else is.
 15. A run that stops on a bad option, a bad input or a rejected response doesn't create or change
     the report file.
+16. A change made while a table is read never gives a training file that mixes two versions of it.
+    README.md lists the changes that can't be seen.
 
 ## Other rules
 - A label gets one whole row of each table. An empty cell in that row isn't filled in from an older
@@ -46,6 +48,9 @@
   row that's stamped by then but not yet known is passed over, and doesn't get its response
   rejected.
 - Tables are read one after another, in the order given, and the first that fails ends the run.
+- A run isn't tried again if a table changed. Touching a snapshot, or rewriting it with the same
+  bytes, counts as a change. Giving it a new hard link, mode or owner doesn't, unless that's undone
+  or leaves it as it was, which can't be told from a write whose time was put back.
 - A table can be a link to a folder inside the snapshot folder. A link that leaves the snapshot
   folder on its way, such as `../snapshots/orders-2`, counts as leading out even if it comes back,
   since the program's limits don't let it be listed. That's only found just before the save.

@@ -29,9 +29,9 @@ and saves every label, in its original order:
 - **Snapshots** are the .csv files directly in the folder. Each has `entity`, `time` and the same
   feature columns. Rows and columns can be in any order.
 - **Times** are RFC 3339, with `Z` or an offset, and are compared to the nanosecond.
-- **Exit codes** are 0 for success, even with missing or expired features, 1 for a bad file or a
-  server that crashed, 2 for a wrong option or if Python can't be started, and 3 if the server's
-  response was rejected.
+- **Exit codes** are 0 for success, even with missing or expired features, 1 for a bad file, a
+  table that changed or a server that crashed, 2 for a wrong option or if Python can't be started,
+  and 3 if the server's response was rejected.
 
 Just before its counts, the report warns of input that may have left the training file wrong:
 
@@ -81,6 +81,27 @@ With `--table`, anything else that's directly in the snapshot folder and isn't h
 read", even a .csv file. The entries of a table's folder get the warnings above, with names like
 `orders/old.csv.gz`, and all are ordered together. If a table can't be read or its response is
 rejected, the message names it, and nothing is saved.
+
+### A table that changes during a run
+If a table's snapshots are written to, replaced or removed while it's being read, or its link or
+folder is switched, the run either answers from one version of the whole table, or stops with exit 1
+and saves nothing:
+
+    bridge: orders: s/orders/latest.csv: it changed while the table was being read
+
+A change to any other file, such as a hidden upload, doesn't stop the run. Nor does a new snapshot,
+which gets "wasn't read" if it came too late.
+
+These changes can't be seen:
+- A copy that's stalled halfway for the whole time that the table is read, whether inside a file or
+  between two. The table is used as it stands, so it can mix two exports and even leak a later value.
+  To rule that out, export to a new folder and then switch the table's link.
+- A write that's undone before the table has been read, and that doesn't show in the file's times,
+  as can happen through a memory mapping or on a disk whose times are coarse.
+- A link or a subfolder inside the table's folder that its snapshots lead through, if it's switched
+  back and forth several times, in step with the reads.
+- A snapshot that changes after its table was read. The run answers from the earlier version, so two
+  tables can be from different moments.
 
 ### Keeping the report in a file
 
@@ -143,8 +164,8 @@ Saving and printing:
   means that the whole report was saved there, and just its warnings and counts were printed.
 
 What the proofs leave out:
-- They stop at the server's responses, so they don't say that those match the snapshots. If a table
-  changes during a run, a label can get a stale row or none, with no warning (see REVIEWS.md).
+- They stop at the server's responses, so they don't say that those match the snapshots, or
+  that they come from one version of a table.
 - They stop at the calls that read the command line and that read and write files. They take the
   meaning of CSV and of RFC 3339 from Stet's library.
 - They say which lines the report has, but only the counts' wording is proved.
@@ -156,6 +177,8 @@ What the proofs leave out:
   ends, and the training file is left as it was.
 - A row that a label needs has to have one value for each feature. That's checked once all of its
   table's responses are in, and ends the run in the same way.
+- The Python module compares a table before and after it reads it: which folder it is, and each
+  snapshot's identity, size, times and checksum.
 - The Python module runs in a sandbox. It can read the snapshot folder and the system's folders,
   such as all of /usr, and it can't write files or use the network.
 
@@ -163,6 +186,8 @@ What the proofs leave out:
 - The Python module, including which files in the folder it reads, and what it says of their names
   and last bytes. If it left a row out, gave one a false stamp or put values under the wrong name,
   the bridge couldn't tell.
+- That it serves one version of a table or says that it changed, with the table changed in eight ways
+  before each line of a load, and that changes to other files don't stop it.
 - That Python and Stet read a time as the same instant, on over 14,000 spellings, and that both
   refuse one that they'd have to guess at or round.
 - That good input is accepted. The built program is compared with a plain model on 55,000 labels,

@@ -4,12 +4,15 @@ A snapshot is a CSV file with the columns `entity` and `time`, and one for each 
 whole nanoseconds since 1970 once they have been read.
 """
 import bisect
+import contextlib
 import csv
 import datetime
 import functools
+import operator
 import os
 import re
 import stat
+import zlib
 
 KEY_COLUMNS = ("entity", "time")
 
@@ -28,6 +31,11 @@ class SnapshotError(Exception):
     """The folder can't be served. The message says where and why."""
 
 
+class TableChanged(SnapshotError):
+    def __init__(self, path):
+        super().__init__(f"{path}: it changed while the table was being read")
+
+
 @functools.lru_cache(maxsize=4096)  # The rows of one snapshot often share a time.
 def parse_time(text):
     """Returns an RFC 3339 time as nanoseconds since 1970, or None if it isn't one."""
@@ -44,52 +52,154 @@ def parse_time(text):
     return (moment - EPOCH) // SECOND * 10**9 + int(fraction.ljust(9, "0"))
 
 
+@contextlib.contextmanager
+def blaming(path):
+    try:
+        yield
+    except OSError as error:
+        raise SnapshotError(f"{path}: {error.strerror}") from error
+
+
 def path_inside(folder, name):
     """Returns the path of an entry in the folder. A link can't lead out of the folder."""
     path, top = os.path.join(folder, name), os.path.realpath(folder)
-    if os.path.commonpath([top, os.path.realpath(path)]) != top:
+    if os.path.commonpath([top, os.path.realpath(os.path.join(top, name))]) != top:
         raise SnapshotError(f"{path}: it's a link that leads out of the folder")
     return path
 
 
-def is_snapshot(folder, name):
-    """Returns False for what's ignored. Anything else that can't be served is refused, since
-    skipping it could leave a label with a stale feature."""
-    if name.startswith(".") or not name.lower().endswith(".csv"):
+def stat_or_none(path, **options):
+    try:
+        return os.stat(path, **options)
+    except OSError:
+        return None
+
+
+def is_untouched(before, after):
+    """Returns whether two stats are of one file, with no sign of a write between them."""
+    contents = operator.attrgetter("st_dev", "st_ino", "st_size", "st_mtime_ns")
+    if contents(after) != contents(before):
         return False
 
-    path = path_inside(folder, name)
-    try:
-        mode = os.stat(path).st_mode
-    except OSError as error:
-        raise SnapshotError(f"{path}: {error.strerror}") from error
-    if not stat.S_ISREG(mode) and not stat.S_ISDIR(mode):
-        raise SnapshotError(f"{path}: it isn't a regular file")
-    return stat.S_ISREG(mode)
+    # A writer can put mtime back, but not ctime. That also moves for a new hard link, mode or owner.
+    access = operator.attrgetter("st_nlink", "st_mode", "st_uid", "st_gid")
+    return after.st_ctime_ns == before.st_ctime_ns or access(after) != access(before)
 
 
-def snapshot_names(folder):
-    try:
-        names = os.listdir(folder)
-    except OSError as error:
-        raise SnapshotError(f"{folder}: {error.strerror}") from error
+class TableVersion:
+    """A table's snapshots, as they were at one moment. Leaving its `with` block raises TableChanged
+    if they've changed since, even if the block failed, since a change can make a good file look bad.
 
-    snapshots = [name for name in sorted(names) if is_snapshot(folder, name)]
-    if not snapshots:
-        raise SnapshotError(f"{folder}: there are no .csv files in it")
-    return snapshots
+    The folder is held open, so a link that's switched and switched back can't mix two folders.
+    """
+
+    def __init__(self, folder):
+        self.folder = folder
+        self.stats = {}
+        self._checksums = {}  # For writes that no stat shows: through a mapping, or within a clock tick.
+        with blaming(folder):
+            self._descriptor = os.open(folder, os.O_RDONLY | os.O_DIRECTORY)
+
+    def __enter__(self):
+        return self
+
+    def __exit__(self, *_):
+        try:
+            self._check_unchanged()
+        finally:
+            os.close(self._descriptor)
+
+    def find_snapshots(self):
+        """Returns their names, in order."""
+        # An export could add one file and rewrite another between the listing and the stats, so the
+        # folder is listed until it has nothing new.
+        seen = set()
+        while names := self._csv_names() - seen:
+            seen |= names
+            for name in sorted(names):
+                self._add_if_snapshot(name)
+
+        if not self.stats:
+            raise SnapshotError(f"{self.folder}: there are no .csv files in it")
+        self._checksums = {name: self._checksum(name) for name in sorted(self.stats)}
+        return sorted(self.stats)
+
+    def path(self, name):
+        return os.path.join(self.folder, name)
+
+    @contextlib.contextmanager
+    def open(self, name, **options):
+        """Opens a snapshot, unless its stat has changed."""
+
+        def opener(name, flags):  # A pipe that has taken the snapshot's place mustn't be waited for.
+            return os.open(name, flags | os.O_NONBLOCK, dir_fd=self._descriptor)
+
+        with blaming(self.path(name)):
+            try:
+                with open(name, opener=opener, **options) as file:
+                    self._check_stat(name, self.stats[name], os.fstat(file.fileno()))
+                    yield file
+            except FileNotFoundError as error:
+                raise TableChanged(self.path(name)) from error
+            except OSError:  # Something that can't be opened may have taken its place.
+                self._check_stat(name, self.stats[name], stat_or_none(name, dir_fd=self._descriptor))
+                raise
+
+    def _csv_names(self):
+        with blaming(self.folder):
+            names = os.listdir(self._descriptor)
+        return {name for name in names if not name.startswith(".") and name.lower().endswith(".csv")}
+
+    def _add_if_snapshot(self, name):
+        """Only a subfolder is ignored. Anything else that can't be served is refused, since skipping
+        it could leave a label with a stale feature."""
+        entry = stat_or_none(name, dir_fd=self._descriptor, follow_symlinks=False)
+        with blaming(self.path(name)):
+            try:
+                if entry is None or stat.S_ISLNK(entry.st_mode):
+                    path_inside(self.folder, name)
+                status = os.stat(name, dir_fd=self._descriptor)
+            except FileNotFoundError:  # It's a broken link if it's still there.
+                self._check_stat(name, entry, stat_or_none(name, dir_fd=self._descriptor, follow_symlinks=False))
+                raise
+
+        if stat.S_ISREG(status.st_mode):
+            self.stats[name] = status
+        elif not stat.S_ISDIR(status.st_mode):
+            raise SnapshotError(f"{self.path(name)}: it isn't a regular file")
+
+    def _checksum(self, name):
+        checksum = 0
+        with self.open(name, mode="rb", buffering=0) as file:
+            while piece := file.read(2**16):
+                checksum = zlib.crc32(piece, checksum)
+        return checksum
+
+    def _check_stat(self, name, before, after):
+        if before is None or after is None or not is_untouched(before, after):
+            raise TableChanged(self.path(name))
+
+    def _check_unchanged(self):
+        folder_now = stat_or_none(self.folder)
+        if folder_now is None or not os.path.samestat(folder_now, os.fstat(self._descriptor)):
+            raise TableChanged(self.folder)
+        for name, before in self._checksums.items():
+            if self._checksum(name) != before:
+                raise TableChanged(self.path(name))
 
 
 class FeatureServer:
-    """Loads every snapshot once. Nothing changes after that, so threads can share a server."""
+    """Loads one version of every snapshot. Nothing changes after that, so threads can share a server."""
 
     def __init__(self, folder):
         self.feature_names = None
         self.snapshots = []  # The name of each file that was read, and whether it ended in a line feed.
         tables = {}
-        for name in snapshot_names(folder):
-            ends_in_line_feed = self._load_file(os.path.join(folder, name), tables)
-            self.snapshots.append((name, ends_in_line_feed))
+        with TableVersion(folder) as version:
+            for name in version.find_snapshots():
+                with version.open(name, encoding="utf-8-sig", newline="") as file:
+                    ends_in_line_feed = self._load_file(version.path(name), file, tables)
+                self.snapshots.append((name, ends_in_line_feed))
 
         # For each entity, its (time, values) pairs from oldest to newest.
         self._histories = {entity: sorted(table.items()) for entity, table in tables.items()}
@@ -105,8 +215,8 @@ class FeatureServer:
             for time, values in history[:end]:
                 yield entity, time, values
 
-    def _load_file(self, path, tables):
-        """Returns whether what it read ended in a line feed. The file may have changed since."""
+    def _load_file(self, path, file, tables):
+        """Returns whether what it read ended in a line feed."""
         line = 1  # Where the current row starts. The reader only knows where it ends.
         last_text = ""
 
@@ -123,10 +233,7 @@ class FeatureServer:
                 line = reader.line_num + 1
 
         try:
-            with open(path, encoding="utf-8-sig", newline="") as file:
-                self._load_rows(rows_of(csv.reader(lines_of(file), strict=True)), tables)
-        except OSError as error:
-            raise SnapshotError(f"{path}: {error.strerror}") from error
+            self._load_rows(rows_of(csv.reader(lines_of(file), strict=True)), tables)
         except UnicodeDecodeError as error:
             raise SnapshotError(f"{path}: it isn't UTF-8") from error
         except (csv.Error, SnapshotError) as error:

@@ -66,7 +66,7 @@ class Serving(unittest.TestCase):
     def test_other_files_are_ignored(self):
         self.assertEqual(rows({"1.csv": HEADER, ".2.csv": "junk", "notes.txt": "junk"}, a=1), [])
 
-    def test_a_snapshot_is_judged_by_what_was_read_even_if_it_then_grows(self):
+    def test_a_snapshot_that_grows_is_refused_during_the_load_and_judged_by_what_was_read_after_it(self):
         for start, rest, ends_in_line_feed in [(f"a,{T1},12", "0.50\n", False), (f"a,{T1},12\n", "b,19", True)]:
 
             class Overtaken(FeatureServer):
@@ -77,7 +77,8 @@ class Serving(unittest.TestCase):
             with self.subTest(start), tempfile.TemporaryDirectory() as folder:
                 path = pathlib.Path(folder, "1.csv")
                 path.write_text(HEADER + start)
-                server = Overtaken(folder)
+                server = FeatureServer(folder)
+                self.assertRaisesRegex(SnapshotError, "1.csv: it changed", Overtaken, folder)
                 self.assertEqual(list(server.rows_as_of({"a": 1})), [("a", 1, ("12",))])
                 self.assertEqual(server.snapshots, [("1.csv", ends_in_line_feed)])
 

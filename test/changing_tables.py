@@ -110,5 +110,14 @@ class Changes(unittest.TestCase):
         training = "entity,time,feature_status,feature_time,n\nann,2026-03-10T00:00:00Z,found,2026-03-01T00:00:00Z,1\n"
         self.assertEqual(result, (0, report, "", training, report))
 
+    def test_the_labels_cannot_become_a_snapshot_of_a_later_table(self):
+        message = "bridge: u: --labels is one of the snapshots, so each label would be joined to itself\n"
+        for change in [
+            lambda: os.rename("l.csv", "s/u/l.csv"),
+            lambda: (shutil.copy("l.csv", "s/u/l.csv"), switch_link("l.csv", "s/u/l.csv")),
+        ]:
+            start_with({"s/t/a.csv": HEADER + OLD, "s/u/a.csv": "entity,time\n"})
+            self.assertEqual(bridge_during(change, "--table t --table u"), (1, "", message, "old", "old"))
+
 
 unittest.main()

@@ -24,9 +24,9 @@ def all_files():
     return {path: path.read_bytes() for path in pathlib.Path().rglob("*") if path.is_file()}
 
 
-def bridge(snapshots="snapshots", out="training.csv", stdout=subprocess.PIPE, options=()):
-    command = [PROGRAM, "--snapshots", snapshots, "--labels", "labels.csv", "--out", out, *options]
-    return subprocess.run(command, stdout=stdout, stderr=subprocess.PIPE, text=True, timeout=60)
+def bridge(snapshots="snapshots", out="training.csv", stdout=subprocess.PIPE, options=(), labels="labels.csv", stdin=None):
+    command = [PROGRAM, "--snapshots", snapshots, "--labels", labels, "--out", out, *options]
+    return subprocess.run(command, stdin=stdin, stdout=stdout, stderr=subprocess.PIPE, text=True, timeout=60)
 
 
 def bridge_during(change, options=()):
@@ -100,6 +100,43 @@ class Snapshots(Case):
     def test_a_named_pipe_is_refused_and_not_waited_for(self):
         os.mkfifo("snapshots/2.csv")
         self.assert_refused("snapshots/2.csv: it isn't a regular file")
+
+
+class Labels(Case):
+    REFUSAL = "--labels is one of the snapshots, so each label would be joined to itself"
+    ANSWERS = "entity,time,churned\nann,2026-03-02T00:00:00Z,yes\n"
+
+    def test_they_cannot_be_in_a_table(self):
+        write("snapshots/orders/a.csv", SNAPSHOT)
+        write("snapshots/t/feb.csv", "entity,time,churned\nann,2026-02-01T00:00:00Z,no\n")
+        write("snapshots/t/l.csv", self.ANSWERS)
+        options = ["--table", "orders", "--table", "t", "--report", "report.txt"]
+        self.assert_refused(f"t: {self.REFUSAL}", labels="snapshots/t/l.csv", options=options)
+
+    def test_they_cannot_be_in_the_snapshot_folder(self):
+        write("snapshots/1.csv", "entity,time\nann,2026-03-01T00:00:00Z\n")
+        write("snapshots/L.CSV", LABELS)
+        self.assert_refused(self.REFUSAL, labels="./snapshots/../snapshots/L.CSV")
+
+    def test_they_cannot_be_a_snapshot_by_way_of_a_link(self):
+        write("snapshots/t/.kept", self.ANSWERS)
+        os.symlink(".kept", "snapshots/t/l.csv")
+        os.symlink("t", "snapshots/u")
+        os.symlink("snapshots/t/l.csv", "soft")
+        os.link("snapshots/t/.kept", "hard")
+        for labels in ["snapshots/t/.kept", "snapshots/u/l.csv", "soft", "hard", "/dev/stdin"]:
+            for folder, options, prefix in [("snapshots/t", [], ""), ("snapshots", ["--table", "u"], "u: ")]:
+                with self.subTest(labels, folder=folder), open("hard") as stdin:
+                    self.assert_refused(prefix + self.REFUSAL, snapshots=folder, labels=labels, stdin=stdin, options=options)
+
+    def test_they_can_be_beside_the_snapshots_or_have_the_name_of_one(self):
+        os.renames("snapshots/1.csv", "snapshots/t/l.csv")
+        for name in ["l.csv", "t/l.txt"]:
+            write(f"snapshots/{name}", self.ANSWERS)
+            result = bridge(labels=f"snapshots/{name}", options=["--table", "t"])
+            report = f"warning: {name} is in the snapshot folder, but wasn't read\nt: 1 label: 1 found, 0 missing\n"
+            self.assertEqual((result.returncode, result.stdout, result.stderr), (0, report, ""))
+            os.remove(f"snapshots/{name}")
 
 
 class Output(Case):

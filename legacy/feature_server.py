@@ -201,6 +201,8 @@ class FeatureServer:
                     ends_in_line_feed = self._load_file(version.path(name), file, tables)
                 self.snapshots.append((name, ends_in_line_feed))
 
+        self.stats = version.stats  # By name. They say which files those were.
+
         # For each entity, its (time, values) pairs from oldest to newest.
         self._histories = {entity: sorted(table.items()) for entity, table in tables.items()}
 

@@ -5,6 +5,11 @@ from feature_server import FeatureServer, SnapshotError, path_inside
 from stet import BadSnapshots, Row, Snapshot
 
 
+def as_int(number):
+    """Some disks use all 64 bits of a device or inode number, and Stet's Int is signed."""
+    return number - 2**64 if number >= 2**63 else number
+
+
 class Server:
     def __init__(self, folder):
         self._server = FeatureServer(folder)
@@ -21,7 +26,11 @@ class Server:
         return self._server.feature_names
 
     def snapshots(self):
-        return [Snapshot(os.fsencode(name), ends_in_line_feed) for name, ends_in_line_feed in self._server.snapshots]
+        stats = self._server.stats
+        return [
+            Snapshot(os.fsencode(name), ends_in_line_feed, as_int(stats[name].st_dev), as_int(stats[name].st_ino))
+            for name, ends_in_line_feed in self._server.snapshots
+        ]
 
     def rows_as_of(self, requests):
         return [Row(entity, time, list(values)) for entity, time, values in self._server.rows_as_of(requests)]

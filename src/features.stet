@@ -9,8 +9,9 @@ pub data Row { entity: Text, time: Instant, values: List<Text> }
 // For each entity, the last time that its rows may be stamped with.
 pub type Requests = Map<Text, Instant>
 
-// A file that the server took rows from. Its name in the folder might not be UTF-8.
-pub data Snapshot { name: List<u8>, ends_in_line_feed: Bool }
+// A file that the server took rows from. Its name in the folder might not be UTF-8. `device` and
+// `inode` say which file it is, whatever path or link leads to it.
+pub data Snapshot { name: List<u8>, ends_in_line_feed: Bool, device: Int, inode: Int }
 
 pub data BadSnapshots { message: Text }
 

@@ -79,6 +79,17 @@ claim before io.save(_, text, _) {
   }
 }
 
+// No label is joined to itself: the file that --labels names is none of any table's snapshots.
+claim before io.save(_, _, _) {
+  any cli.read<Options>(_, _, _, _, _) returned options {
+    any io.stat(path) returned stat {
+      path == options.labels.path() and every join_tables(_, _, _) returned joined {
+        every part in joined { promises.are_apart_from(part.snapshots, stat) }
+      }
+    }
+  }
+}
+
 // The report is about those same labels and tables, and what was in their folders once the training
 // file's text was ready. It's given once that file is saved.
 claim before io.write_stdout(text) {

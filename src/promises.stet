@@ -4,7 +4,7 @@
 import csv
 import io
 import time
-import ./features { Features }
+import ./features { Features, Snapshot }
 import ./history
 import ./join { Feature, Joined }
 import ./labels { Label, LabelFile }
@@ -34,6 +34,17 @@ pub spec fn is_join_of(part: Joined, table: Table, file: LabelFile) -> Bool {
     and Features.snapshots returned part.snapshots
     and part.features.size == file.labels.size
     and every at, label in file.labels { is_latest_served(part.features[at], label, table) }
+}
+
+// True if none of the snapshots is the file that has this stat.
+pub spec fn are_apart_from(snapshots: [Snapshot], stat: io.Stat?) -> Bool {
+  if stat is some(file) {
+    every snapshot in snapshots {
+      snapshot.device != file.device or snapshot.inode != file.inode
+    }
+  } else {
+    true
+  }
 }
 
 spec fn was_listed(path: Path, entries: [Text]) -> Bool {

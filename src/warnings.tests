@@ -4,7 +4,7 @@ fn lines_for(folders: [Folder]) -> Text {
 }
 
 fn snapshot(name: Str, ends_in_line_feed: Bool) -> Snapshot {
-  Snapshot { name: copy name.bytes, ends_in_line_feed }
+  Snapshot { name: copy name.bytes, ends_in_line_feed, device: 0, inode: 0 }
 }
 
 test "several folders' warnings go together, in the order of their whole names" {

@@ -32,6 +32,7 @@
     the report file.
 16. A change made while a table is read never gives a training file that mixes two versions of it.
     README.md lists the changes that can't be seen.
+17. The labels file is never used as a snapshot.
 
 ## Other rules
 - A label gets one whole row of each table. An empty cell in that row isn't filled in from an older
@@ -70,6 +71,8 @@
   link's target can get a warning, and so can a labels file that's kept in the folder.
 - Folders are listed for the warnings just before the save, so a snapshot that arrived too late to
   be read is named too. One that's replaced under the same name after it was read isn't.
+- A snapshot counts as the labels file if it's the file that the labels were read from, or the one
+  that `--labels` names once its table has loaded.
 - In a warning's name, each sequence of bytes that isn't UTF-8 is shown as one U+FFFD.
 - Features are written in the column order of the snapshot whose name sorts first.
 - A run is refused if the training file would have two columns with the same name.

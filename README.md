@@ -26,6 +26,8 @@ and saves every label, in its original order:
     ann,2026-03-02T09:30:00+01:00,no,found,2026-03-01T00:00:00Z,3,120.50
 
 - **Labels** are a UTF-8 CSV file with the columns `entity` and `time`. Other columns are passed on.
+  The file can't be one of the snapshots that the run reads, by any path or link, which is exit 1. A
+  copy of the labels isn't looked for, so one among the snapshots would leak each label's answer.
 - **Snapshots** are the .csv files directly in the folder. Each has `entity`, `time` and the same
   feature columns. Rows and columns can be in any order.
 - **Times** are RFC 3339, with `Z` or an offset, and are compared to the nanosecond.
@@ -142,6 +144,8 @@ The training file:
   The other tables play no part in this.
 - In every row, a table's `feature_time` is empty or at least its delay before `time`. Where the
   table has a value, there's a `feature_time`, and it's no more than the maximum age before `time`.
+- Nothing is saved without a look at which file `--labels` names. None of the snapshots that the
+  server says it read, in any table, is that file.
 - Once a response has been rejected, nothing more is asked, even of another table, and nothing is
   saved.
 
@@ -183,9 +187,9 @@ What the proofs leave out:
   such as all of /usr, and it can't write files or use the network.
 
 ## What's only tested
-- The Python module, including which files in the folder it reads, and what it says of their names
-  and last bytes. If it left a row out, gave one a false stamp or put values under the wrong name,
-  the bridge couldn't tell.
+- The Python module, including which files in the folder it reads, and what it says of their names,
+  identities and last bytes. If it left a row out, gave one a false stamp or put values under the
+  wrong name, the bridge couldn't tell.
 - That it serves one version of a table or says that it changed, with the table changed in eight ways
   before each line of a load, and that changes to other files don't stop it.
 - That Python and Stet read a time as the same instant, on over 14,000 spellings, and that both
@@ -206,6 +210,8 @@ What the proofs leave out:
   other files, links that lead to them, and TCP, UDP and Unix sockets.
 - That a kill, a power loss or a failing disk leaves the old training file or the whole new one, and
   likewise the report file.
+- That no link gets the labels past the check for a snapshot, and that they're still noticed if
+  they're moved or replaced during the run.
 - That a link can't get `--out` or `--report` past the check for an input, and that one file given as
   both is refused before anything is saved. A link that's changed in the instant between the last
   check and the save isn't noticed.

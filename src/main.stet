@@ -45,7 +45,7 @@ type Failure = bad_file(Text) | rejected(Table, Text) | stopped(Table, Text)
 // again, even of another table, or save without it.
 claim before history.fetch(_, _, _) inside join_table { not history.fetch called }
 claim never uses Features.rows_as_of except [history.fetch]
-claim before join_table(_, _, _) { has_no_table_failed() }
+claim before join_table(_, _, _, _) { has_no_table_failed() }
 claim before io.save(_, _, _) { has_no_table_failed() }
 
 // A call that fails or panics has no result.
@@ -68,7 +68,7 @@ spec fn are_inputs_of(file: LabelFile, chosen: [Table], options: Options) -> Boo
 // too old. The claims on join_tables and join_table say what each table holds.
 claim before io.save(_, text, _) {
   io.save called or any cli.read<Options>(_, _, _, _, _) returned options {
-    any join_tables(_, chosen, file) returned joined {
+    any join_tables(_, chosen, file, _) returned joined {
       are_inputs_of(file, chosen, options)
         and joined.size == chosen.size
         and training.is_file_of(text, file, joined)
@@ -83,7 +83,7 @@ claim before io.save(_, text, _) {
 claim before io.save(_, _, _) {
   any cli.read<Options>(_, _, _, _, _) returned options {
     any io.stat(path) returned stat {
-      path == options.labels.path() and every join_tables(_, _, _) returned joined {
+      path == options.labels.path() and every join_tables(_, _, _, _) returned joined {
         every part in joined { promises.are_apart_from(part.snapshots, stat) }
       }
     }
@@ -94,7 +94,7 @@ claim before io.save(_, _, _) {
 // file's text was ready. It's given once that file is saved.
 claim before io.write_stdout(text) {
   io.save returned _ and any cli.read<Options>(_, _, _, _, _) returned options {
-    any join_tables(_, chosen, file) returned joined {
+    any join_tables(_, chosen, file, _) returned joined {
       are_inputs_of(file, chosen, options)
         and training.to_csv returned _
         and after training.to_csv(_, _) returned _ {
@@ -225,6 +225,28 @@ fn read_labels(options: Options) -> LabelFile {
   labels.parse(text) catch e { fail Failure.bad_file("{options.labels}: {e}") }
 }
 
+// Where the labels came from. `stat` says which file was there when they were read.
+data Source { path: Path, stat: io.Stat? }
+
+// The labels may have been moved or replaced since they were read, so this looks for both files.
+fn check_snapshots(snapshots: [Snapshot], source: Source, table: Table) {
+  claim if succeeds {
+    promises.are_apart_from(snapshots, source.stat) and any io.stat(path) returned stat {
+      path == source.path and promises.are_apart_from(snapshots, stat)
+    }
+  }
+
+  if has_file(snapshots, source.stat) or has_file(snapshots, io.stat(source.path)) {
+    message = "--labels is one of the snapshots, so each label would be joined to itself"
+    fail Failure.bad_file(table.prefix(": ") + message)
+  }
+}
+
+fn has_file(snapshots: [Snapshot], stat: io.Stat?) -> Bool {
+  file = stat else return false
+  snapshots.any(snapshot => snapshot.device == file.device and snapshot.inode == file.inode)
+}
+
 fn start_server(snapshots: grants.Readable, table: Table) -> Server {
   match take Server.load(snapshots, table.name) {
     :ok(server) => server
@@ -248,10 +270,13 @@ spec fn is_fetched_for(fetched: Fetched, table: Table, file: LabelFile) -> Bool 
     and every label in file.labels { history.was_asked_about(label) }
 }
 
-fn ask_server(snapshots: grants.Readable, table: Table, file: LabelFile) -> Fetched {
+fn ask_server(folder: grants.Readable, table: Table, file: LabelFile, source: Source) -> Fetched {
   claim if succeeds { is_fetched_for(result, table, file) }
+  claim if succeeds { promises.are_apart_from(result.snapshots, source.stat) }
 
-  server = start_server(snapshots, table)
+  server = start_server(folder, table)
+  snapshots = server.snapshots()
+  check_snapshots(snapshots, source, table)
   feature_names = server.feature_names()
 
   // The whole header is checked later. This saves the user a long wait for the commonest clash.
@@ -261,15 +286,16 @@ fn ask_server(snapshots: grants.Readable, table: Table, file: LabelFile) -> Fetc
     fail Failure.rejected(table, "it can't be read as rows")
   }
 
-  Fetched { feature_names, rows, snapshots: server.snapshots() }
+  Fetched { feature_names, rows, snapshots }
 }
 
 // A call panics if Python crashes, or if its response breaks one of the port's guarded claims.
 // Isolating the calls gives each of those a message and an exit code of its own.
-fn fetch_rows(snapshots: grants.Readable, table: Table, file: LabelFile) -> Fetched {
+fn fetch_rows(folder: grants.Readable, table: Table, file: LabelFile, source: Source) -> Fetched {
   claim if succeeds { is_fetched_for(result, table, file) }
+  claim if succeeds { promises.are_apart_from(result.snapshots, source.stat) }
 
-  tasks.isolated(() => ask_server(snapshots, table, file)) catch tasks.StopReport(report) {
+  tasks.isolated(() => ask_server(folder, table, file, source)) catch tasks.StopReport(report) {
     if runtime.last_stop()?.kind == "Ensures" {
       fail Failure.rejected(
         table,
@@ -282,7 +308,7 @@ fn fetch_rows(snapshots: grants.Readable, table: Table, file: LabelFile) -> Fetc
 }
 
 // This is all that a table's features depend on, so the other tables can't change them.
-fn join_table(folder: grants.Readable, table: Table, file: LabelFile) -> Joined {
+fn join_table(folder: grants.Readable, table: Table, file: LabelFile, source: Source) -> Joined {
   claim if succeeds {
     history.fetch returned _ and promises.is_join_of(result, table, file)
   }
@@ -291,7 +317,9 @@ fn join_table(folder: grants.Readable, table: Table, file: LabelFile) -> Joined 
     join.is_safe(result.features, file.labels, table) and result.has_right_widths()
   }
 
-  Fetched { feature_names, rows, snapshots } = fetch_rows(folder, table, file)
+  claim if succeeds { promises.are_apart_from(result.snapshots, source.stat) }
+
+  Fetched { feature_names, rows, snapshots } = fetch_rows(folder, table, file, source)
   part = Joined {
     table,
     feature_names,
@@ -307,18 +335,26 @@ fn join_table(folder: grants.Readable, table: Table, file: LabelFile) -> Joined 
 }
 
 // The tables take turns, so the server only has to hold one at a time.
-fn join_tables(folder: grants.Readable, chosen: [Table], file: LabelFile) -> List<Joined> {
+fn join_tables(
+  folder: grants.Readable,
+  chosen: [Table],
+  file: LabelFile,
+  source: Source,
+) -> List<Joined> {
   claim if succeeds {
     result.size == chosen.size and every at, part in result {
-      join_table(_, chosen[at], file) returned part
+      join_table(_, chosen[at], file, _) returned part
         and part.table == chosen[at]
         and part.has_right_widths()
         and join.is_safe(part.features, file.labels, part.table)
+        and promises.are_apart_from(part.snapshots, source.stat)
     }
   }
 
+  claim if succeeds { has_no_table_failed() }
+
   var joined = List<Joined>()
-  for table in chosen { joined.push(join_table(folder, table, file)) }
+  for table in chosen { joined.push(join_table(folder, table, file, source)) }
   joined
 }
 
@@ -342,8 +378,10 @@ fn list_folders(snapshot_folder: Path, joined: [Joined]) -> List<Folder> {
 fn run(options: Options) {
   chosen = tables.choose(options.table_names, options.delays, options.max_ages)
   check_outputs(options)
+  source = Source { path: options.labels.path(), stat: io.stat(options.labels.path()) }
   file = read_labels(options)
-  joined = join_tables(grants.readable(options.snapshots.path()), chosen, file)
+  joined = join_tables(grants.readable(options.snapshots.path()), chosen, file, source)
+  prove every part in joined { promises.are_apart_from(part.snapshots, source.stat) }
   text = training.to_csv(file, joined)
   proof promises.joins_never_leak(text, file, joined)
 

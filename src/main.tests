@@ -113,6 +113,26 @@ test "a wrong command line isn't reported as success" with scenarios {
   })
 }
 
+test "a second --snapshots, --labels, --out or --report is refused" with scenarios {
+  (option, same, other) = each(
+    ("--snapshots", "testdata/snapshots", "testdata/tables/orders"),
+    ("--labels", "labels.csv", "feb.csv"),
+    ("--out", "training.csv", "other.csv"),
+    ("--report", "report.txt", "other.txt"),
+  )
+
+  second = option + each(" ", "=") + each(same, other)
+  with_tool(() => {
+    write_file("feb.csv", "entity,time\nann,2026-02-10T00:00:00Z\n")
+    expect_refusal(
+      "{command} --report report.txt {second}",
+      2,
+      "{option} was given twice (see --help)",
+    )
+    for path in ["report.txt", "other.csv", "other.txt"] { expect read_file(path) is none }
+  })
+}
+
 test "bad labels leave the old training file alone" with scenarios {
   with_tool(() => {
     expect_refusal(command.replace("labels.csv", "nope"), 1, "nope: no such file or folder")

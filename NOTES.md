@@ -33,6 +33,7 @@
 16. A change made while a table is read never gives a training file that mixes two versions of it.
     README.md lists the changes that can't be seen.
 17. The labels file is never used as a snapshot.
+18. A repeated option never silently replaces the first.
 
 ## Other rules
 - A label gets one whole row of each table. An empty cell in that row isn't filled in from an older

@@ -31,6 +31,7 @@ and saves every label, in its original order:
 - **Snapshots** are the .csv files directly in the folder. Each has `entity`, `time` and the same
   feature columns. Rows and columns can be in any order.
 - **Times** are RFC 3339, with `Z` or an offset, and are compared to the nanosecond.
+- **`--snapshots`, `--labels`, `--out` and `--report`** can't be given twice, even with one value.
 - **Exit codes** are 0 for success, even with missing or expired features, 1 for a bad file, a
   table that changed or a server that crashed, 2 for a wrong option or if Python can't be started,
   and 3 if the server's response was rejected.
@@ -198,7 +199,8 @@ What the proofs leave out:
   with snapshots in every order of their columns, and on some 50 runs with drawn tables and spans.
   Each is run with and without `--report`, and each table's cells are also compared with those of a
   run on its folder alone.
-- That each option sets what its name says, so that `--delay` isn't taken for `--max-age`.
+- That each option sets what its name says, so that `--delay` isn't taken for `--max-age`, and that
+  a second `--snapshots`, `--labels`, `--out` or `--report` is refused.
 - Which names and spans are accepted, that a second span or one for an unknown table is refused, and
   that the server and the bridge both take a table's name to mean that subfolder.
 - That a run stays quick with 200,000 features, label columns, entities or rows for one entity, or

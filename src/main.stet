@@ -415,7 +415,7 @@ fn main() -> u8 {
       or (io.save returned _ and io.write_stdout returned _)
   }
 
-  options = cli.read<Options>("bridge") catch e { return cli.report(e) }
+  options = cli.read<Options>("bridge", reject_repeats: true) catch e { return cli.report(e) }
   run(options) catch e {
     return match e {
       tables.BadOptions(bad) => report_error(2, "{bad.message} (see --help)")

@@ -102,6 +102,20 @@ class Snapshots(Case):
         self.assert_refused("snapshots/2.csv: it isn't a regular file")
 
 
+class FolderNames(Case):
+    REFUSAL = "the snapshot folder's name has a line break in it, so the feature server can't be given it"
+
+    def test_a_name_that_is_not_utf_8_works(self):
+        os.rename("snapshots", b"caf\xe9")
+        self.assert_spend(1, snapshots=b"caf\xe9")
+
+    def test_a_line_break_is_refused_for_what_it_is_but_can_be_behind_a_link(self):
+        os.rename("snapshots", "a\nb")
+        self.assert_refused(self.REFUSAL, snapshots="a\nb")
+        os.symlink("a\nb", "link")
+        self.assert_spend(1, snapshots="link")
+
+
 class Labels(Case):
     REFUSAL = "--labels is one of the snapshots, so each label would be joined to itself"
     ANSWERS = "entity,time,churned\nann,2026-03-02T00:00:00Z,yes\n"

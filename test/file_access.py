@@ -115,6 +115,21 @@ class FolderNames(Case):
         os.symlink("a\nb", "link")
         self.assert_spend(1, snapshots="link")
 
+    def test_any_name_gives_that_folder_s_rows_or_the_true_reason(self):
+        # Every byte, and then characters that Stet or Python could take for the stand-in for a bad one.
+        parts = [bytes([byte]) for byte in range(1, 256) if byte != ord("/")]
+        parts += [char.encode(errors="surrogatepass") for char in "é\u2028\ufffd\udce9\U0010fe41\U0010fee9\U0010feff"]
+        folders = [b"a" + part for part in parts] + [b"b" + part + b"/s" for part in [b"\n", b"\xe9"]]
+        for number, folder in enumerate(folders):
+            write(f"{os.fsdecode(folder)}/1.csv", f"{HEADER}ann,2026-03-01T00:00:00Z,{number}\n")
+
+        for number, folder in enumerate(folders):
+            with self.subTest(folder):
+                if b"\n" in folder:
+                    self.assert_refused(self.REFUSAL, snapshots=folder)
+                else:
+                    self.assert_spend(number, snapshots=folder)
+
 
 class Labels(Case):
     REFUSAL = "--labels is one of the snapshots, so each label would be joined to itself"

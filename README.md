@@ -30,6 +30,8 @@ and saves every label, in its original order:
   copy of the labels isn't looked for, so one among the snapshots would leak each label's answer.
 - **Snapshots** are the .csv files directly in the folder. Each has `entity`, `time` and the same
   feature columns. Rows and columns can be in any order.
+- **The `--snapshots` path** can't have a line feed in it, which is exit 1. A link with a plain name
+  can lead to such a folder. Other odd names work, even ones that aren't UTF-8.
 - **Times** are RFC 3339, with `Z` or an offset, and are compared to the nanosecond.
 - **`--snapshots`, `--labels`, `--out` and `--report`** can't be given twice, even with one value.
 - **Exit codes** are 0 for success, even with missing or expired features, 1 for a bad file, a
@@ -208,8 +210,9 @@ What the proofs leave out:
 - What a report line says, including its line number or its file's name, that no warning is
   repeated, that times are written in UTC, the error messages, and which exit code a failure gets,
   including a crash in any call to the server.
-- That the server is given the `--snapshots` folder, and that its sandbox refuses writes, the team's
-  other files, links that lead to them, and TCP, UDP and Unix sockets.
+- That the server is given the `--snapshots` folder, with any byte but a line feed in its name, and
+  that its sandbox refuses writes, the team's other files, links that lead to them, and TCP, UDP and
+  Unix sockets.
 - That a kill, a power loss or a failing disk leaves the old training file or the whole new one, and
   likewise the report file.
 - That no link gets the labels past the check for a snapshot, and that they're still noticed if

@@ -220,6 +220,15 @@ fn check_outputs(options: Options) {
   if options.report is some(report) { check_report(report.path(), options) }
 }
 
+// The sandbox doesn't grant such a path, so the server would find the folder unreadable.
+fn check_folder_name(snapshots: cli.File) {
+  if snapshots.text().has('\n') {
+    fail Failure.bad_file(
+      "the snapshot folder's name has a line break in it, so the feature server can't be given it"
+    )
+  }
+}
+
 fn read_labels(options: Options) -> LabelFile {
   text = io.read_text(options.labels.path())
   labels.parse(text) catch e { fail Failure.bad_file("{options.labels}: {e}") }
@@ -378,6 +387,7 @@ fn list_folders(snapshot_folder: Path, joined: [Joined]) -> List<Folder> {
 fn run(options: Options) {
   chosen = tables.choose(options.table_names, options.delays, options.max_ages)
   check_outputs(options)
+  check_folder_name(options.snapshots)
   source = Source { path: options.labels.path(), stat: io.stat(options.labels.path()) }
   file = read_labels(options)
   joined = join_tables(grants.readable(options.snapshots.path()), chosen, file, source)

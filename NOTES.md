@@ -1,9 +1,5 @@
 # Notes
 
-## Open question
-- Should `--report` be allowed inside the snapshot folder? It's refused there, as `--out` is, since
-  it could replace a snapshot (rule 5), or leave an entry that the report doesn't name (rule 7).
-
 ## Rules that must always hold
 1. An event never sees a feature from after its own time, or from another entity.
 2. From each table, an event gets the latest row that was known at its time, unless that row has

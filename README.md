@@ -99,10 +99,10 @@ which gets "wasn't read" if it came too late.
 
 These changes can't be seen:
 - A copy that's stalled halfway for the whole time that the table is read, whether inside a file or
-  between two. The table is used as it stands, so it can mix two exports and even leak a later value.
-  To rule that out, export to a new folder and then switch the table's link.
-- A write that's undone before the table has been read, and that doesn't show in the file's times,
-  as can happen through a memory mapping or on a disk whose times are coarse.
+  between two. The table is used as it stands, so it can mix two exports and even leak a later
+  value. To rule that out, export to a new folder and then switch the table's link.
+- A write that's made and then undone while the table is read, if neither shows in the file's times.
+  That can happen through a memory mapping, or on a disk whose times are coarse.
 - A link or a subfolder inside the table's folder that its snapshots lead through, if it's switched
   back and forth several times, in step with the reads.
 - A snapshot that changes after its table was read. The run answers from the earlier version, so two
@@ -171,8 +171,8 @@ Saving and printing:
   means that the whole report was saved there, and just its warnings and counts were printed.
 
 What the proofs leave out:
-- They stop at the server's responses, so they don't say that those match the snapshots, or
-  that they come from one version of a table.
+- They stop at the server's responses, so they don't say that those match the snapshots, or that
+  they come from one version of a table.
 - They stop at the calls that read the command line and that read and write files. They take the
   meaning of CSV and of RFC 3339 from Stet's library.
 - They say which lines the report has, but only the counts' wording is proved.
@@ -193,8 +193,8 @@ What the proofs leave out:
 - The Python module, including which files in the folder it reads, and what it says of their names,
   identities and last bytes. If it left a row out, gave one a false stamp or put values under the
   wrong name, the bridge couldn't tell.
-- That it serves one version of a table or says that it changed, with the table changed in eight ways
-  before each line of a load, and that changes to other files don't stop it.
+- That it serves one version of a table or says that it changed, with the table changed in eight
+  ways before each line of a load, and that changes to other files don't stop it.
 - That Python and Stet read a time as the same instant, on over 14,000 spellings, and that both
   refuse one that they'd have to guess at or round.
 - That good input is accepted. The built program is compared with a plain model on 55,000 labels,

@@ -1,53 +1,19 @@
 #!/usr/bin/env python3
 """Runs the built program with --report, and checks what it saves, what it prints and what it leaves alone."""
 import os
-import pathlib
-import subprocess
-import tempfile
 import unittest
 
-PROGRAM, HOME = os.environ["PROGRAM"], os.getcwd()
+from support import BridgeTest, all_files, bridge, read, start_with, write
+
 SNAPSHOT = "entity,time,n\nann,2026-03-01T00:00:00Z,3\nbob,2026-03-04T00:00:00Z,1\n"
 LABELS = "entity,time\nann,2026-03-02T00:00:00Z\ncy,2026-03-05T12:00:00Z\n"
 MISSING = "line 3: no feature for cy at or before 2026-03-05T12:00:00Z\n"
 COUNTS = "2 labels: 1 found, 1 missing\n"
 
 
-def write(files):
-    for path, text in files.items():
-        pathlib.Path(path).parent.mkdir(parents=True, exist_ok=True)
-        pathlib.Path(path).write_text(text)
-
-
-def read(path):
-    return pathlib.Path(path).read_bytes().decode()
-
-
-def all_files():
-    return {str(path): read(path) for path in pathlib.Path().rglob("*") if path.is_file()}
-
-
-def start_with(files):
-    """Moves to a new folder that holds just these files."""
-    os.chdir(tempfile.mkdtemp(dir=HOME))
-    write(files)
-
-
-def bridge(options, out="o.csv", stdout=subprocess.PIPE):
-    command = [PROGRAM, "--snapshots", "s", "--labels", "l.csv", "--out", out, *options.split()]
-    result = subprocess.run(command, stdout=stdout, stderr=subprocess.PIPE, text=True, timeout=60)
-    return result.returncode, result.stdout, result.stderr
-
-
-class Case(unittest.TestCase):
+class Case(BridgeTest):
     def setUp(self):
         start_with({"s/a.csv": SNAPSHOT, "l.csv": LABELS})
-
-    def assert_refused(self, options, exit_code, message, out="o.csv"):
-        with self.subTest(options, out=out):
-            before = all_files()
-            self.assertEqual(bridge(options, out), (exit_code, "", f"bridge: {message}\n"))
-            self.assertEqual(all_files(), before)
 
 
 class Saved(Case):
@@ -106,7 +72,7 @@ class Saved(Case):
 
     def test_it_can_be_thrown_away(self):
         for out in ["o.csv", os.devnull]:
-            self.assertEqual(bridge(f"--report {os.devnull}", out), (0, COUNTS, ""))
+            self.assertEqual(bridge(f"--report {os.devnull}", out=out), (0, COUNTS, ""))
 
 
 class Failures(Case):
@@ -139,7 +105,7 @@ class Failures(Case):
 
     def test_it_stays_if_the_summary_cannot_be_printed(self):
         with open("/dev/full", "w") as full:
-            self.assertEqual(bridge("--report r.txt", stdout=full)[0], 1)
+            self.assertEqual(bridge("--report r.txt", stdout=full).exit_code, 1)
         self.assertEqual(read("r.txt"), MISSING + COUNTS)
 
 
@@ -165,7 +131,7 @@ class Clashes(Case):
             write(old_file)
             for other in ["out/o.csv", "out/../out/o.csv", os.path.abspath("out/o.csv"), "folder/o.csv", "out/link", "chain"]:
                 for out, report in [("out/o.csv", other), (other, "out/o.csv")]:
-                    self.assert_refused(f"--report {report}", 1, "--report would overwrite the training file", out)
+                    self.assert_refused(f"--report {report}", 1, "--report would overwrite the training file", out=out)
 
     def test_it_cannot_be_where_the_summary_goes(self):
         message = "--report is standard output, where the summary goes"

@@ -3,11 +3,10 @@
 import os
 import pathlib
 import random
-import subprocess
-import tempfile
 import unittest
 
-PROGRAM, HOME = os.environ["PROGRAM"], os.getcwd()
+from support import bridge, read, start_with, write
+
 HEADER = "entity,time,spend\n"
 SNAPSHOT = f"{HEADER}ann,2026-03-01T00:00:00Z,10.00\n"
 LABELS = "entity,time\nann,2026-03-10T00:00:00Z\n"
@@ -22,26 +21,8 @@ def cut_short(name):
     return f"warning: {name} has no final line break, so it may be cut short\n"
 
 
-def start_with(files):
-    """Moves to a new folder that holds just these files."""
-    os.chdir(tempfile.mkdtemp(dir=HOME))
-    for path, text in files.items():
-        write(path, text)
-
-
-def write(path, text):
-    pathlib.Path(path).parent.mkdir(parents=True, exist_ok=True)
-    pathlib.Path(path).write_bytes(text.encode())
-
-
-def bridge(labels="l.csv", stdin=""):
-    command = [PROGRAM, "--snapshots", "s", "--labels", labels, "--out", "o.csv"]
-    result = subprocess.run(command, input=stdin.encode(), capture_output=True, timeout=60)
-    return result.returncode, result.stdout.decode(), result.stderr.decode()
-
-
 def saved_rows():
-    return pathlib.Path("o.csv").read_text().splitlines()[1:]
+    return read("o.csv").splitlines()[1:]
 
 
 class Examples(unittest.TestCase):
@@ -83,8 +64,8 @@ class Examples(unittest.TestCase):
 
     def test_labels_from_a_pipe_are_judged_by_what_came_through_it(self):
         start_with({"s/a.csv": SNAPSHOT})
-        self.assertEqual(bridge("/dev/stdin", LABELS.rstrip()), (0, cut_short("the labels file") + FOUND, ""))
-        self.assertEqual(bridge("/dev/stdin", LABELS), (0, FOUND, ""))
+        for labels, report in [(LABELS.rstrip(), cut_short("the labels file") + FOUND), (LABELS, FOUND)]:
+            self.assertEqual(bridge(labels="/dev/stdin", input=labels.encode()), (0, report, ""))
 
     def test_warnings_come_in_order_between_the_missing_labels_and_the_counts(self):
         start_with({
@@ -136,14 +117,14 @@ def make_entry(rng, name, contents):
 
     match rng.choice(kinds):
         case "file":
-            write(path, contents)
+            write({path: contents})
         case "folder":
-            write(f"{path}/part.csv", contents)
+            write({f"{path}/part.csv": contents})
         case "link to a file":
-            write(f"s/{elsewhere}", contents)
+            write({f"s/{elsewhere}": contents})
             os.symlink(elsewhere, path)
         case "link to a folder":
-            write(f"s/{elsewhere}/part.csv", contents)
+            write({f"s/{elsewhere}/part.csv": contents})
             os.symlink(elsewhere, path)
         case "pipe":
             os.mkfifo(path)
@@ -152,7 +133,7 @@ def make_entry(rng, name, contents):
         case "looping link":
             os.symlink(name, path)
         case "link that leads out":
-            write(elsewhere, contents)
+            write({elsewhere: contents})
             os.symlink(f"../{elsewhere}", path)
 
 
@@ -176,7 +157,7 @@ class DrawnFolders(unittest.TestCase):
         for name in names:
             contents = SNAPSHOT.replace("ann", name.hex()).rstrip() + endings[name]
             if name == b"first.csv":
-                write("s/first.csv", contents)
+                write({"s/first.csv": contents})
             else:
                 make_entry(rng, os.fsdecode(name), contents)
 

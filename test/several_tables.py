@@ -1,36 +1,16 @@
 #!/usr/bin/env python3
 """Runs the built program on a snapshot folder that has several tables, and checks all that it writes."""
 import os
-import pathlib
-import subprocess
-import tempfile
 import unittest
 
-PROGRAM, HOME = os.environ["PROGRAM"], os.getcwd()
+from support import BridgeTest, bridge, read, start_with, write
+
 ORDERS = "entity,time,n\nann,2026-03-01T00:00:00Z,3\nann,2026-03-08T00:00:00Z,4\nbob,2026-03-01T00:00:00Z,1\n"
 VISITS = "entity,time,n\nann,2026-03-09T23:00:00Z,2\nbob,2026-03-09T00:00:00Z,7\nbob,2026-03-10T00:00:00Z,8\n"
 LABELS = "entity,time\nann,2026-03-10T00:00:00Z\nbob,2026-03-10T00:00:00Z\n"
 
 
-def write(files):
-    for path, text in files.items():
-        pathlib.Path(path).parent.mkdir(parents=True, exist_ok=True)
-        pathlib.Path(path).write_text(text)
-
-
-def start_with(files):
-    """Moves to a new folder that holds just these files."""
-    os.chdir(tempfile.mkdtemp(dir=HOME))
-    write(files)
-
-
-def bridge(options, labels="l.csv", out="o.csv"):
-    command = [PROGRAM, "--snapshots", "s", "--labels", labels, "--out", out, *options.split()]
-    result = subprocess.run(command, capture_output=True, text=True, timeout=60)
-    return result.returncode, result.stdout, result.stderr
-
-
-class Case(unittest.TestCase):
+class Case(BridgeTest):
     def setUp(self):
         start_with({"s/orders/a.csv": ORDERS, "s/visits/a.csv": VISITS, "l.csv": LABELS})
 
@@ -38,12 +18,7 @@ class Case(unittest.TestCase):
         self.assertEqual(bridge(options), (0, "".join(f"{line}\n" for line in lines), ""))
 
     def assert_saved(self, *lines):
-        self.assertEqual(pathlib.Path("o.csv").read_text(), "".join(f"{line}\n" for line in lines))
-
-    def assert_refused(self, options, exit_code, message):
-        with self.subTest(options):
-            self.assertEqual(bridge(options), (exit_code, "", f"bridge: {message}\n"))
-            self.assertFalse(os.path.exists("o.csv"))
+        self.assertEqual(read("o.csv"), "".join(f"{line}\n" for line in lines))
 
 
 class Tables(Case):
@@ -75,10 +50,10 @@ class Tables(Case):
         )
 
     def test_a_second_run_can_add_a_table_to_the_first_one_s_output(self):
-        self.assertEqual(bridge("--table orders", out="first.csv")[0], 0)
-        self.assertEqual(bridge("--table visits", labels="first.csv", out="second.csv")[0], 0)
-        self.assertEqual(bridge("--table orders --table visits")[0], 0)
-        self.assert_saved(*pathlib.Path("second.csv").read_text().splitlines())
+        self.assertEqual(bridge("--table orders", out="first.csv").exit_code, 0)
+        self.assertEqual(bridge("--table visits", labels="first.csv", out="second.csv").exit_code, 0)
+        self.assertEqual(bridge("--table orders --table visits").exit_code, 0)
+        self.assert_saved(*read("second.csv").splitlines())
 
     def test_a_table_can_be_a_link_inside_the_snapshot_folder(self):
         os.symlink("orders", "s/-near")

@@ -4,16 +4,14 @@
 To try a larger input, pass the number of entities. Each has about ten labels, and ten rows in each table.
 """
 import collections
-import csv
 import datetime
 import itertools
 import os
 import random
-import subprocess
 import sys
-import tempfile
 
-HOME = os.getcwd()
+from support import bridge, read, read_csv, start_with, write_csv
+
 rng = random.Random(1)
 entity_count = int(sys.argv[1]) if len(sys.argv) > 1 else 5_500
 
@@ -48,11 +46,6 @@ def in_utc(time):
     return time[0].isoformat()[:19] + f".{time[1]:09}".rstrip("0").rstrip(".") + "Z"
 
 
-def write_csv(path, header, rows, encoding="utf-8"):
-    with open(path, "w", encoding=encoding, newline="") as file:
-        csv.writer(file).writerows([header, *rows])
-
-
 def length_of(span):
     return datetime.timedelta(**{UNITS[span[-1]]: int(span[:-1])})
 
@@ -76,10 +69,9 @@ def write_table(folder, entities):
         rng.choice(snapshots).append([entity, spelled(time), *values])
 
     # There's a snapshot for each order of the columns. The one that sorts first has score before note.
-    os.makedirs(folder)
     for number, (rows, order) in enumerate(zip(snapshots, column_orders)):
-        header, *rows = [[row[column] for column in order] for row in [COLUMNS, *rows]]
-        write_csv(f"{folder}/{number}.csv", header, rows, rng.choice(["utf-8", "utf-8-sig"]))
+        reordered = [[row[column] for column in order] for row in [COLUMNS, *rows]]
+        write_csv(f"{folder}/{number}.csv", reordered, rng.choice(["utf-8", "utf-8-sig"]))
     return known
 
 
@@ -92,23 +84,19 @@ def model_cells(rows, time, delay, max_age):
     return ["found", in_utc(latest), *rows[latest]]
 
 
-def bridge(snapshots, options):
+def outcome_of(snapshots, options):
     """Returns the exit code, the report's lines, and the training file's rows or else the error."""
-    command = [os.environ["PROGRAM"], "--snapshots", snapshots, "--labels", "labels.csv", "--out", "training.csv"]
-    result = subprocess.run(command + options, capture_output=True, encoding="utf-8")
-    if not os.path.exists("training.csv"):
-        return result.returncode, result.stdout.splitlines(), result.stderr
-    with open("training.csv", encoding="utf-8", newline="") as file:
-        return result.returncode, result.stdout.splitlines(), list(csv.reader(file))
+    exit_code, printed, errors = bridge(" ".join(options), snapshots=snapshots, timeout=None)  # The input can be any size.
+    return exit_code, printed.splitlines(), read_csv("o.csv") if os.path.exists("o.csv") else errors
 
 
 def check(entity_count, names=(), delays={}, max_ages={}):
     """`delays` and `max_ages` give spans by table. The name "" stands for all tables, and for the folder itself."""
-    os.chdir(tempfile.mkdtemp(dir=HOME))
+    start_with({})
 
     # Some differ only by their case, a space, or how an accent is encoded.
     entities = [f"{PREFIXES[number % len(PREFIXES)]}{number // len(PREFIXES)}" for number in range(entity_count)]
-    tables = {name: write_table(f"snapshots/{name}", entities) for name in names or [""]}
+    tables = {name: write_table(f"s/{name}", entities) for name in names or [""]}
     delay = {name: delays.get(name, delays.get("", "0s")) for name in tables}
     max_age = {name: max_ages.get(name, max_ages.get("")) for name in tables}
 
@@ -132,7 +120,7 @@ def check(entity_count, names=(), delays={}, max_ages={}):
                 report.append((name and f"{name}: ") + f"line {line}: expired feature for {entity}, stamped {stamp}")
         line += 1 + label[1].count("\n")
 
-    write_csv("labels.csv", ["time", "clicked", "entity"], labels)
+    write_csv("l.csv", [["time", "clicked", "entity"], *labels])
     for name in tables:
         statuses = ["found", "missing", "expired"] if max_age[name] else ["found", "missing"]
         totals = ", ".join(f"{counts[name][status]:,} {status}" for status in statuses)
@@ -144,7 +132,7 @@ def check(entity_count, names=(), delays={}, max_ages={}):
         for name, span in spans.items():
             options.insert(rng.randint(0, len(options)), f"{option}={name and f'{name}='}{span}")
 
-    exit_code, printed, saved = bridge("snapshots", options)
+    exit_code, printed, saved = outcome_of("s", options)
     if any(max_age[name] and length_of(max_age[name]) < length_of(delay[name]) for name in tables):
         assert (exit_code, printed) == (2, []) and "--max-age is less" in saved, (options, exit_code, saved)
         return
@@ -154,15 +142,14 @@ def check(entity_count, names=(), delays={}, max_ages={}):
         assert got == wanted, f"with {options}, got {got}, but the model has {wanted}"
 
     # With --report, the same report is saved, and only the counts are printed, since nothing gets a warning.
-    os.remove("training.csv")
-    assert bridge("snapshots", [*options, "--report=report.txt"]) == (0, report[-len(tables) :], expected), options
-    with open("report.txt", encoding="utf-8", newline="") as file:
-        assert file.read() == "".join(f"{line}\n" for line in report), options
+    os.remove("o.csv")
+    assert outcome_of("s", [*options, "--report=r.txt"]) == (0, report[-len(tables) :], expected), options
+    assert read("r.txt") == "".join(f"{line}\n" for line in report), options
 
     # Each table's cells are those of a run on its folder alone.
     for number, name in enumerate(names):
         spans = [f"--delay={delay[name]}"] + ([f"--max-age={max_age[name]}"] if max_age[name] else [])
-        alone = bridge(f"snapshots/{name}", spans)[2]
+        alone = outcome_of(f"s/{name}", spans)[2]
         start = 3 + number * len(own_columns)
         assert alone[1:] == [row[:3] + row[start : start + len(own_columns)] for row in saved[1:]], (options, name)
 

@@ -1,22 +1,20 @@
 #!/usr/bin/env python3
 """Changes a table while the built program is reading it, and checks what the run then does."""
 import os
-import pathlib
 import shutil
 import subprocess
-import tempfile
 import unittest
 
-HOME = os.getcwd()
+from support import command, patched_program, read, start_with, switch_link, write
+
 HEADER = "entity,time,n\n"
 OLD, NEW = "ann,2026-03-01T00:00:00Z,1\n", "ann,2026-03-08T00:00:00Z,2\n"
 
+# A label of March 10, and the outputs of an earlier run.
+OTHER_FILES = {"l.csv": "entity,time\nann,2026-03-10T00:00:00Z\n", "o.csv": "old", "r.txt": "old"}
+
 # In this copy of the program, the server waits at its first row for as long as a file named hold exists.
-PROGRAM = shutil.copy(os.environ["PROGRAM"], HOME)
-shutil.copytree(f"{os.environ['PROGRAM']}.foreign", f"{PROGRAM}.foreign", symlinks=True)
-[MODULE] = pathlib.Path(f"{PROGRAM}.foreign").rglob("feature_server.py")
-shutil.rmtree(MODULE.parent / "__pycache__", ignore_errors=True)
-MODULE.write_text(MODULE.read_text() + """
+PROGRAM = patched_program("""
 from time import sleep
 real_parse_time = parse_time
 def parse_time(text):
@@ -28,28 +26,11 @@ def parse_time(text):
 """)
 
 
-def write(files):
-    for path, text in files.items():
-        pathlib.Path(path).parent.mkdir(parents=True, exist_ok=True)
-        pathlib.Path(path).write_text(text)
-
-
-def start_with(files):
-    """Moves to a new folder that holds these files, a label of March 10, and the outputs of an earlier run."""
-    os.chdir(tempfile.mkdtemp(dir=HOME))
-    write({"l.csv": "entity,time\nann,2026-03-10T00:00:00Z\n", "o.csv": "old", "r.txt": "old", **files})
-
-
-def switch_link(link, target):
-    os.symlink(target, f"{link}.new")
-    os.replace(f"{link}.new", link)
-
-
-def bridge_during(change, options=""):
+def change_while_rows_are_read(change, options=""):
     """Calls `change` once the server has begun to read rows. Returns the exit code and all that was written."""
     write({"hold": ""})
-    command = [PROGRAM, *f"--snapshots s --labels l.csv --out o.csv --report r.txt {options}".split()]
-    with subprocess.Popen(command, stdout=subprocess.PIPE, stderr=subprocess.PIPE, text=True) as run:
+    arguments = command(f"--report r.txt {options}", program=PROGRAM)
+    with subprocess.Popen(arguments, stdout=subprocess.PIPE, stderr=subprocess.PIPE, text=True) as run:
         try:
             first_line = run.stderr.readline()
             assert first_line == "src/features: [held]\n", first_line
@@ -57,17 +38,18 @@ def bridge_during(change, options=""):
         finally:
             os.remove("hold")
         printed, errors = run.communicate(timeout=60)
-    return run.returncode, printed, errors, pathlib.Path("o.csv").read_text(), pathlib.Path("r.txt").read_text()
+    return run.returncode, printed, errors, read("o.csv"), read("r.txt")
 
 
 class Changes(unittest.TestCase):
     def assert_stopped(self, change, name, options=""):
         message = f"bridge: {name}: it changed while the table was being read\n"
-        self.assertEqual(bridge_during(change, options), (1, "", message, "old", "old"))
+        self.assertEqual(change_while_rows_are_read(change, options), (1, "", message, "old", "old"))
 
     def start_with_two_exports(self, first, second):
         """Both hold the same rows, split differently between their files."""
         start_with({
+            **OTHER_FILES,
             f"{first}/a.csv": HEADER + OLD,
             f"{first}/b.csv": HEADER + NEW,
             f"{second}/a.csv": HEADER + NEW,
@@ -79,7 +61,7 @@ class Changes(unittest.TestCase):
         def export(day, digit):
             return f"{HEADER}bob,2026-03-{day}T00:00:00Z,0\nann,2026-03-{day}T00:00:00Z,{digit * 2_000_000}\n"
 
-        start_with({"s/latest.csv": export("01", "1"), "l.csv": "entity,time\nann,2026-03-02T00:00:00Z\n"})
+        start_with({**OTHER_FILES, "s/latest.csv": export("01", "1"), "l.csv": "entity,time\nann,2026-03-02T00:00:00Z\n"})
         self.assert_stopped(lambda: write({"s/latest.csv": export("08", "9")}), "s/latest.csv")
 
     def test_the_table_s_link_is_switched(self):
@@ -100,12 +82,12 @@ class Changes(unittest.TestCase):
         for name in ["s/a.csv", "s/b.csv"]:
             for make in [lambda _: None, os.mkfifo, os.mkdir, lambda path: os.symlink("../l.csv", path)]:
                 with self.subTest(name, make=make):
-                    start_with({"s/a.csv": HEADER + OLD, "s/b.csv": HEADER + NEW})
+                    start_with({**OTHER_FILES, "s/a.csv": HEADER + OLD, "s/b.csv": HEADER + NEW})
                     self.assert_stopped(lambda: (os.remove(name), make(name)), name)
 
     def test_a_hidden_upload_and_a_late_snapshot_do_not_stop_the_run(self):
-        start_with({"s/a.csv": HEADER + OLD, "s/.upload.csv": HEADER})
-        result = bridge_during(lambda: write({"s/.upload.csv": HEADER + NEW, "s/b.csv": HEADER + NEW}))
+        start_with({**OTHER_FILES, "s/a.csv": HEADER + OLD, "s/.upload.csv": HEADER})
+        result = change_while_rows_are_read(lambda: write({"s/.upload.csv": HEADER + NEW, "s/b.csv": HEADER + NEW}))
         report = "warning: b.csv is in the snapshot folder, but wasn't read\n1 label: 1 found, 0 missing\n"
         training = "entity,time,feature_status,feature_time,n\nann,2026-03-10T00:00:00Z,found,2026-03-01T00:00:00Z,1\n"
         self.assertEqual(result, (0, report, "", training, report))
@@ -116,8 +98,8 @@ class Changes(unittest.TestCase):
             lambda: os.rename("l.csv", "s/u/l.csv"),
             lambda: (shutil.copy("l.csv", "s/u/l.csv"), switch_link("l.csv", "s/u/l.csv")),
         ]:
-            start_with({"s/t/a.csv": HEADER + OLD, "s/u/a.csv": "entity,time\n"})
-            self.assertEqual(bridge_during(change, "--table t --table u"), (1, "", message, "old", "old"))
+            start_with({**OTHER_FILES, "s/t/a.csv": HEADER + OLD, "s/u/a.csv": "entity,time\n"})
+            self.assertEqual(change_while_rows_are_read(change, "--table t --table u"), (1, "", message, "old", "old"))
 
 
 unittest.main()

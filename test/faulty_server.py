@@ -1,41 +1,26 @@
 #!/usr/bin/env python3
 """Plants faults in a copy of the built program's Python module, and checks that the bridge holds."""
 import os
-import pathlib
 import select
-import shutil
 import socket
-import subprocess
 
-program = os.environ["PROGRAM"]
-copy = shutil.copy(program, ".")
-shutil.copytree(f"{program}.foreign", f"{copy}.foreign", symlinks=True)
-[module] = pathlib.Path(f"{copy}.foreign").rglob("feature_server.py")
-shutil.rmtree(module.parent / "__pycache__", ignore_errors=True)
-original = module.read_text()
+from support import bridge, patched_program, read, start_with, write
 
-os.mkdir("snapshots")
-pathlib.Path("snapshots/1.csv").write_text(
-    "entity,time,spend\nann,2026-03-01T00:00:00Z,1\nann,2026-03-02T00:00:00.000000001Z,2\nbob,2026-03-01T00:00:00Z,3\n"
-)
-pathlib.Path("labels.csv").write_text("entity,time\nann,2026-03-02T00:00:00Z\nbob,2026-03-02T00:00:00Z\n")
-training, report = pathlib.Path("training.csv"), pathlib.Path("report.txt")
+SNAPSHOT = "entity,time,spend\nann,2026-03-01T00:00:00Z,1\nann,2026-03-02T00:00:00.000000001Z,2\nbob,2026-03-01T00:00:00Z,3\n"
+start_with({"s/1.csv": SNAPSHOT, "l.csv": "entity,time\nann,2026-03-02T00:00:00Z\nbob,2026-03-02T00:00:00Z\n"})
 
 
-def expect_patched(patch, exit_code, message, options=()):
+def expect_patched(patch, exit_code, message, options=""):
     """Runs the bridge with `patch` added to the module, and returns what went to standard error."""
-    module.write_text(f"{original}\n{patch}")
-    training.write_text("old")
-    report.write_text("old")
-    command = [copy, "--snapshots", "snapshots", "--labels", "labels.csv", "--out", training, *options]
-    result = subprocess.run(command, capture_output=True, text=True)
-    assert result.returncode == exit_code and message in result.stdout + result.stderr, (patch, result)
-    assert (training.read_text() == "old") == (result.stdout == "") == (exit_code != 0), patch
-    assert (report.read_text() != "old") == (exit_code == 0 and "--report" in options), patch
-    return result.stderr
+    write({"o.csv": "old", "r.txt": "old"})
+    result = bridge(options, program=patched_program(patch))
+    assert result.exit_code == exit_code and message in result.printed + result.errors, (patch, result)
+    assert (read("o.csv") == "old") == (result.printed == "") == (exit_code != 0), patch
+    assert (read("r.txt") != "old") == (exit_code == 0 and "--report" in options), patch
+    return result.errors
 
 
-def expect(answer, exit_code, message, options=()):
+def expect(answer, exit_code, message, options=""):
     """Runs the bridge with a server that returns `answer`, in which `honest` gives the right rows.
 
     The answer can also use `number`, which counts the requests from 1. Returns how many were made.
@@ -74,30 +59,30 @@ for crash in ["os._exit(0)", "os.abort()", "bytearray(2**60)"]:
         expect_patched(patch, 1, "bridge: fetching the features stopped")
 
 # The module can read its snapshots, but can't change them or look at the labels or the output.
-expect("open('snapshots/1.csv').read() and honest()", 0, "2 found")
-expect("open('snapshots/1.csv', 'a')", 1, "PermissionError")
-expect("open('labels.csv')", 1, "PermissionError")
-expect("open('training.csv')", 1, "PermissionError")
+expect("open('s/1.csv').read() and honest()", 0, "2 found")
+expect("open('s/1.csv', 'a')", 1, "PermissionError")
+expect("open('l.csv')", 1, "PermissionError")
+expect("open('o.csv')", 1, "PermissionError")
 
 # A fault leaves the report file alone too, and the module can't get at it.
-REPORT = ["--report", report]
+REPORT = "--report r.txt"
 expect("honest()", 0, "2 labels: 2 found, 0 missing", REPORT)
 expect("honest()[::-1]", 3, BROKEN_RULE, REPORT)
 expect("os._exit(0)", 1, "fetching the features stopped", REPORT)
-expect("open('report.txt')", 1, "PermissionError", REPORT)
-expect("open('report.txt', 'w')", 1, "PermissionError", REPORT)
+expect("open('r.txt')", 1, "PermissionError", REPORT)
+expect("open('r.txt', 'w')", 1, "PermissionError", REPORT)
 
 # The sandbox holds by itself against a link that leads out, even if the module doesn't look first.
-os.symlink("../labels.csv", "snapshots/link")
+os.symlink("../l.csv", "s/link")
 for attempt in [
-    "open('snapshots/link')",
-    "open('snapshots/../labels.csv')",
+    "open('s/link')",
+    "open('s/../l.csv')",
     "os.listdir('.')",
-    "open('snapshots/2.csv', 'x')",
-    "open('training.csv', 'w')",
+    "open('s/2.csv', 'x')",
+    "open('o.csv', 'w')",
     "open('new.txt', 'x')",
-    "os.remove('snapshots/1.csv')",
-    "os.truncate('labels.csv', 0)",
+    "os.remove('s/1.csv')",
+    "os.truncate('l.csv', 0)",
     "os.fork()",
 ]:
     expect(attempt, 1, "PermissionError")
@@ -118,10 +103,8 @@ for family, kind, address, attempt in [
 
 # Each of these tables takes one request. The one with the fault is named, and no later one is asked.
 TABLES = ["orders", "visits", "refunds"]
-OPTIONS = [f"--table={table}" for table in TABLES]
-for table in TABLES:
-    os.mkdir(f"snapshots/{table}")
-    shutil.copy("snapshots/1.csv", f"snapshots/{table}")
+OPTIONS = " ".join(f"--table={table}" for table in TABLES)
+write({f"s/{table}/1.csv": SNAPSHOT for table in TABLES})
 assert expect("honest()", 0, "refunds: 2 labels: 2 found", OPTIONS) == 3
 
 for bad, table in enumerate(TABLES, start=1):
@@ -131,7 +114,7 @@ for bad, table in enumerate(TABLES, start=1):
         ("[('ann', -10**30, ['x'])]", 3, "rejected: it can't be read as rows"),
         ("[('ann', 1, [])]", 3, "rejected: a row doesn't have one value for each feature"),
         ("os._exit(0)", 1, "fetching the features stopped"),
-        ("open('labels.csv')", 1, "fetching the features stopped"),
+        ("open('l.csv')", 1, "fetching the features stopped"),
     ]:
         message = f"bridge: {table}: " + "the feature server's response was " * (exit_code == 3) + message
         assert expect(f"{fault} if number == {bad} else honest()", exit_code, message, OPTIONS) == bad, (fault, bad)
@@ -139,10 +122,10 @@ for bad, table in enumerate(TABLES, start=1):
 # These labels take three requests. A fault in any response ends the run, and no request follows it.
 entities = [f"e{number:04}" for number in range(2_500)]
 stamps = ["2026-03-01T00:00:00Z", "2026-03-02T00:00:00Z", "2026-03-02T00:00:00.000000001Z"]
-pathlib.Path("snapshots/1.csv").write_text(
-    "entity,time,spend\n" + "".join(f"{entity},{stamp},1\n" for entity in entities for stamp in stamps)
-)
-pathlib.Path("labels.csv").write_text("entity,time\n" + "".join(f"{entity},{stamps[1]}\n" for entity in entities))
+write({
+    "s/1.csv": "entity,time,spend\n" + "".join(f"{entity},{stamp},1\n" for entity in entities for stamp in stamps),
+    "l.csv": "entity,time\n" + "".join(f"{entity},{stamps[1]}\n" for entity in entities),
+})
 assert expect("honest()", 0, "2,500 labels: 2,500 found") == 3
 
 for fault, exit_code, message in [

@@ -1,12 +1,9 @@
 #!/usr/bin/env python3
 """Runs the built program on inputs that are large in one way, and checks that none of them is slow."""
-import os
-import pathlib
-import subprocess
-import tempfile
 import unittest
 
-PROGRAM, HOME = os.environ["PROGRAM"], os.getcwd()
+from support import bridge, read, start_with
+
 HEADER = ["entity", "time", "spend"]
 TIME = "2026-03-01T00:00:00Z"
 
@@ -19,24 +16,24 @@ def nth_time(number):
     return f"2026-03-01T00:00:00.{number:06}1Z"
 
 
-def write_csv(path, rows):
-    pathlib.Path(path).write_text("".join(",".join(row) + "\n" for row in rows))
+def as_text(rows):
+    return "".join(",".join(row) + "\n" for row in rows)
 
 
 class Shapes(unittest.TestCase):
-    def assert_joined(self, snapshots, labels, expected, other_files=()):
-        os.chdir(tempfile.mkdtemp(dir=HOME))
-        os.mkdir("snapshots")
-        for number, rows in enumerate(snapshots):
-            write_csv(f"snapshots/{number}.csv", rows)
-        for name in other_files:
-            write_csv(f"snapshots/{name}", [])
-        write_csv("labels.csv", labels)
+    def report_in_time(self, options=""):
+        result = bridge(options, timeout=TIME_LIMIT)
+        self.assertEqual(result.exit_code, 0, result.errors)
+        return result.printed
 
-        command = [PROGRAM, "--snapshots", "snapshots", "--labels", "labels.csv", "--out", "training.csv"]
-        report = subprocess.run(command, check=True, stdout=subprocess.PIPE, timeout=TIME_LIMIT).stdout
-        self.assertEqual(report.count(b"warning: "), len(other_files))
-        rows = [line.split(",") for line in pathlib.Path("training.csv").read_text().splitlines()]
+    def assert_joined(self, snapshots, labels, expected, other_files=()):
+        start_with({
+            **{f"s/{number}.csv": as_text(rows) for number, rows in enumerate(snapshots)},
+            **{f"s/{name}": "" for name in other_files},
+            "l.csv": as_text(labels),
+        })
+        self.assertEqual(self.report_in_time().count("warning: "), len(other_files))
+        rows = [line.split(",") for line in read("o.csv").splitlines()]
         self.assertTrue(rows[1:] == expected, "the rows are wrong")  # A diff would be too slow.
 
     def assert_each_row_is_found(self, snapshots, rows):
@@ -74,18 +71,13 @@ class Shapes(unittest.TestCase):
         self.assert_joined([[HEADER]], [["entity", "time"], *labels], [["bob", TIME, "missing", "", ""]] * SIZE)
 
     def test_many_tables(self):
-        os.chdir(tempfile.mkdtemp(dir=HOME))
         names = [f"t{number}" for number in range(SIZE // 40)]  # Each has a folder, and three options.
-        for name in names:
-            os.makedirs(f"snapshots/{name}")
-            write_csv(f"snapshots/{name}/1.csv", [HEADER, ["ann", TIME, name]])
-        write_csv("labels.csv", [["entity", "time"], ["ann", TIME]])
+        snapshots = {f"s/{name}/1.csv": as_text([HEADER, ["ann", TIME, name]]) for name in names}
+        start_with({**snapshots, "l.csv": f"entity,time\nann,{TIME}\n"})
 
-        command = [PROGRAM, "--snapshots", "snapshots", "--labels", "labels.csv", "--out", "training.csv"]
-        command += [word for name in names for word in [f"--table={name}", f"--delay={name}=0s", f"--max-age={name}=1d"]]
-        report = subprocess.run(command, check=True, stdout=subprocess.PIPE, text=True, timeout=TIME_LIMIT).stdout
+        report = self.report_in_time(" ".join(f"--table={name} --delay={name}=0s --max-age={name}=1d" for name in names))
         self.assertTrue(report == "".join(f"{name}: 1 label: 1 found, 0 missing, 0 expired\n" for name in names))
-        row = pathlib.Path("training.csv").read_text().splitlines()[1]
+        row = read("o.csv").splitlines()[1]
         self.assertTrue(row == f"ann,{TIME}" + "".join(f",found,{TIME},{name}" for name in names))
 
 

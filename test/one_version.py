@@ -14,6 +14,7 @@ import unittest
 sys.dont_write_bytecode = True
 sys.path.insert(0, str(pathlib.Path(__file__).resolve().parent.parent / "legacy"))
 import feature_server
+from support import switch_link
 
 # The snapshots of a table's first version, and of its second.
 LAYOUTS = [("ab", "ab"), ("a", "ab"), ("ab", "a"), ("ab", "bc")]
@@ -37,11 +38,6 @@ def wait_for_a_tick():
     start = clock.stat().st_ctime_ns
     while clock.stat().st_ctime_ns == start:
         clock.touch()
-
-
-def switch_link(link, target):
-    os.symlink(target, "s/.new")
-    os.replace("s/.new", link)
 
 
 class Table:

@@ -4,17 +4,15 @@
 Python reads the snapshots' times, and Stet the labels'. If Python read a stamp as earlier than Stet
 would, a later value would pass the checks on each response, and reach an earlier label.
 """
-import csv
 import datetime
 import itertools
-import os
 import pathlib
-import subprocess
 import sys
 
 sys.dont_write_bytecode = True
 sys.path.insert(0, str(pathlib.Path(__file__).resolve().parent.parent / "legacy"))
 from feature_server import parse_time
+from support import bridge, read_csv, write_csv
 
 EPOCH = datetime.datetime(1970, 1, 1)
 DATES = ["0001-01-03", "1900-03-01", "1969-12-31", "1970-01-01", "2000-02-29", "2262-04-12", "9999-12-29"]
@@ -46,15 +44,11 @@ def in_utc(instant):
     return f"{(EPOCH + datetime.timedelta(seconds=seconds)).isoformat()}{fraction}Z"
 
 
-def bridge(stamps, labels):
-    for path, rows in [("snapshots/1.csv", stamps), ("labels.csv", labels)]:
-        with open(path, "w", encoding="utf-8", newline="") as file:
-            csv.writer(file).writerows([("entity", "time"), *rows])
-    command = [os.environ["PROGRAM"], "--snapshots", "snapshots", "--labels", "labels.csv", "--out", "training.csv"]
-    return subprocess.run(command, capture_output=True, text=True)
+def join(stamps, labels):
+    write_csv("s/1.csv", [("entity", "time"), *stamps])
+    write_csv("l.csv", [("entity", "time"), *labels])
+    return bridge()
 
-
-os.mkdir("snapshots")
 
 # Whatever the Python module makes of a typo, the program has to read it the same way.
 SEEDS = ["2024-02-29T23:59:50.123456789+05:30", "2026-12-31 20:00:00-0400", "1969-06-30t00:00:09.5z"]
@@ -69,11 +63,11 @@ for number, (text, instant) in enumerate(cases):
     labels += [(f"s{number}", in_utc(instant - 1)), (f"s{number}", in_utc(instant)), (f"l{number}", text)]
     expected += [(text, ""), (text, in_utc(instant)), (text, in_utc(instant))]
 
-result = bridge(stamps, labels)
-assert result.returncode == 0, result.stderr
-with open("training.csv", encoding="utf-8", newline="") as file:
-    for row, (text, feature_time) in zip(csv.DictReader(file), expected, strict=True):
-        assert row["feature_time"] == feature_time, f"for {text!r}, expected {feature_time!r} in {row}"
+result = join(stamps, labels)
+assert result.exit_code == 0, result.errors
+header, *rows = read_csv("o.csv")
+for row, (text, feature_time) in zip(rows, expected, strict=True):
+    assert row[header.index("feature_time")] == feature_time, f"for {text!r}, expected {feature_time!r} in {row}"
 
 # Neither side guesses at one of these, though other parsers of times take most of them.
 for text in [
@@ -99,6 +93,6 @@ for text in [
     " 2026-03-01T09:30:00Z",
     "2026-03-01T09:30:00Z ",
 ]:
-    for path, result in [("snapshots/1.csv", bridge([("a", text)], [])), ("labels.csv", bridge([], [("a", text)]))]:
+    for path, result in [("s/1.csv", join([("a", text)], [])), ("l.csv", join([], [("a", text)]))]:
         message = f"bridge: {path}: line 2: expected a time such as 2026-03-01T09:30:00Z\n"
-        assert (result.returncode, result.stderr) == (1, message), (text, result)
+        assert (result.exit_code, result.errors) == (1, message), (text, result)

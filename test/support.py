@@ -1,7 +1,10 @@
 """What the scripts in this folder share: setting up a folder, running the built program in it, and reading it back."""
 import collections
+import csv
+import functools
 import os
 import pathlib
+import shutil
 import subprocess
 import tempfile
 import unittest
@@ -22,6 +25,17 @@ def read(path):
     return pathlib.Path(path).read_bytes().decode()
 
 
+def write_csv(path, rows, encoding="utf-8"):
+    pathlib.Path(path).parent.mkdir(parents=True, exist_ok=True)
+    with open(path, "w", encoding=encoding, newline="") as file:
+        csv.writer(file).writerows(rows)
+
+
+def read_csv(path):
+    with open(path, encoding="utf-8", newline="") as file:
+        return list(csv.reader(file))
+
+
 def all_files():
     return {path: path.read_bytes() for path in pathlib.Path().rglob("*") if path.is_file()}
 
@@ -32,8 +46,31 @@ def start_with(files):
     write(files)
 
 
-def command(options="", snapshots="s", labels="l.csv", out="o.csv"):
-    return [os.environ["PROGRAM"], "--snapshots", snapshots, "--labels", labels, "--out", out, *options.split()]
+def switch_link(link, target):
+    os.symlink(target, "new-link")
+    os.replace("new-link", link)
+
+
+def patched_program(patch):
+    """Returns the path of a copy of the program, whose Python module ends with `patch` in place of any earlier one."""
+    program, module, original = _copy_program()
+    module.write_text(f"{original}\n{patch}")
+    return program
+
+
+@functools.cache
+def _copy_program():
+    built = os.environ["PROGRAM"]
+    program = shutil.copy(built, HOME)
+    shutil.copytree(f"{built}.foreign", f"{program}.foreign", symlinks=True)
+    [module] = pathlib.Path(f"{program}.foreign").rglob("feature_server.py")
+    shutil.rmtree(module.parent / "__pycache__", ignore_errors=True)
+    return program, module, module.read_text()
+
+
+def command(options="", snapshots="s", labels="l.csv", out="o.csv", program=None):
+    program = program or os.environ["PROGRAM"]
+    return [program, "--snapshots", snapshots, "--labels", labels, "--out", out, *options.split()]
 
 
 def bridge(options="", *, stdin=None, input=None, stdout=subprocess.PIPE, timeout=60, **paths):

@@ -1,30 +1,16 @@
 #!/usr/bin/env python3
 """Runs the built program among real links and subfolders, and checks what it reads and writes."""
-import concurrent.futures
 import os
 import shutil
 import subprocess
 import unittest
 
-from support import BridgeTest, all_files, bridge, read, start_with, write
+from support import BridgeTest, bridge, read, start_with, write
 
 HEADER = "entity,time,spend\n"
 SNAPSHOT = f"{HEADER}ann,2026-03-01T00:00:00Z,1\n"
 NEWER = f"{HEADER}ann,2026-03-02T00:00:00Z,2\n"
 LABELS = "entity,time\nann,2026-03-09T00:00:00Z\n"
-
-
-def change_while_labels_are_read(change, options=""):
-    """Calls `change` while the bridge is reading its labels, which come through a pipe to hold it there."""
-    os.rename("l.csv", "l.kept")
-    os.mkfifo("l.csv")
-    with concurrent.futures.ThreadPoolExecutor() as pool:
-        run = pool.submit(bridge, options)
-        with open("l.csv", "w") as pipe:
-            os.rename("l.kept", "l.csv")
-            change()
-            pipe.write(LABELS)
-        return run.result()
 
 
 class Case(BridgeTest):
@@ -143,61 +129,7 @@ class Labels(Case):
 
 
 class Output(Case):
-    def test_it_cannot_be_a_link_to_the_labels(self):
-        os.symlink("l.csv", "soft.csv")
-        os.link("l.csv", "hard.csv")
-        for out in ["soft.csv", "hard.csv"]:
-            self.assert_refused("", 1, "--out would overwrite the labels", out=out)
-
-    def test_it_cannot_lead_into_the_snapshot_folder(self):
-        os.symlink("s", "folder")
-        os.symlink("s/1.csv", "to_old.csv")
-        os.symlink("s/2.csv", "to_new.csv")
-        os.symlink("to_new.csv", "to_link.csv")
-        for out in ["folder/2.csv", "to_old.csv", "to_new.csv", "to_link.csv"]:
-            self.assert_refused("", 1, "--out is inside the snapshot folder", out=out)
-        self.assert_refused("", 1, "--out is inside the snapshot folder", snapshots="folder", out="s/2.csv")
-
-    def test_it_cannot_become_a_link_to_an_input_during_the_run(self):
-        for target, message in [
-            ("l.csv", "--out would overwrite the labels"),
-            ("s/1.csv", "--out is inside the snapshot folder"),
-            ("s/2.csv", "--out is inside the snapshot folder"),
-        ]:
-            with self.subTest(target):
-                self.setUp()
-                before = all_files()
-                result = change_while_labels_are_read(lambda: os.symlink(target, "o.csv"))
-                self.assertEqual((result.exit_code, result.errors), (1, f"bridge: {message}\n"))
-                os.remove("o.csv")
-                self.assertEqual(all_files(), before)
-
-    def test_the_report_file_cannot_become_a_link_to_another_file_during_the_run(self):
-        for target, message in [
-            ("l.csv", "--report would overwrite the labels"),
-            ("s/1.csv", "--report is inside the snapshot folder"),
-            ("o.csv", "--report would overwrite the training file"),
-        ]:
-            with self.subTest(target):
-                self.setUp()
-                before = all_files()
-                result = change_while_labels_are_read(lambda: os.symlink(target, "r.txt"), "--report r.txt")
-                self.assertEqual((result.exit_code, result.errors), (1, f"bridge: {message}\n"))
-                os.remove("r.txt")
-                self.assertEqual(all_files(), before)
-
-    def test_it_cannot_be_where_the_report_goes(self):
-        refusal = (1, "bridge: --out is standard output, where the report goes\n")
-        os.symlink("/dev/stdout", "link.csv")
-        for out in ["/dev/stdout", "/dev/fd/1", "link.csv"]:
-            with self.subTest(f"{out}, piped"):
-                result = bridge(out=out)
-                self.assertEqual((result.exit_code, result.errors, result.printed), (*refusal, ""))
-
-        for out in ["/dev/stdout", "/dev/fd/1", "link.csv", "printed.csv"]:
-            with self.subTest(f"{out}, redirected"), open("printed.csv", "w") as file:
-                result = bridge(out=out, stdout=file)
-                self.assertEqual((result.exit_code, result.errors, os.path.getsize("printed.csv")), (*refusal, 0))
+    """refused_outputs.py has the paths that it can't be."""
 
     def test_it_can_be_thrown_away_with_or_without_the_report(self):
         self.assertEqual(bridge(out=os.devnull).printed, "1 label: 1 found, 0 missing\n")

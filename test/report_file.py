@@ -1,5 +1,8 @@
 #!/usr/bin/env python3
-"""Runs the built program with --report, and checks what it saves, what it prints and what it leaves alone."""
+"""Runs the built program with --report, and checks what it saves, what it prints and what it leaves alone.
+
+refused_outputs.py has the paths that it can't be given.
+"""
 import os
 import unittest
 
@@ -85,10 +88,6 @@ class Failures(Case):
             write({"l.csv": "entity,time\nann,yesterday\n"})
             self.assert_refused("--report r.txt", 1, "l.csv: line 2: expected a time such as 2026-03-01T09:30:00Z")
 
-    def test_it_needs_a_value(self):
-        self.assert_refused("--report", 2, "--report needs a value after it: FILE (see --help)")
-        self.assert_refused("--report=", 2, "--report: the path is empty (see --help)")
-
     def test_if_it_cannot_be_saved_nothing_is_printed_and_the_training_file_stays(self):
         os.mkdir("folder")
         os.symlink("folder", "link")
@@ -107,39 +106,6 @@ class Failures(Case):
         with open("/dev/full", "w") as full:
             self.assertEqual(bridge("--report r.txt", stdout=full).exit_code, 1)
         self.assertEqual(read("r.txt"), MISSING + COUNTS)
-
-
-class Clashes(Case):
-    def test_it_cannot_be_the_labels(self):
-        os.symlink("l.csv", "soft")
-        os.link("l.csv", "hard")
-        for report in ["l.csv", "./l.csv", "soft", "hard"]:
-            self.assert_refused(f"--report {report}", 1, "--report would overwrite the labels")
-
-    def test_it_cannot_be_in_the_snapshot_folder(self):
-        os.symlink("s", "folder")
-        os.symlink("s/new.txt", "to_new")
-        for report in ["s/a.csv", "s/r.txt", "folder/r.txt", "to_new"]:
-            self.assert_refused(f"--report {report}", 1, "--report is inside the snapshot folder")
-
-    def test_it_cannot_be_the_training_file_even_before_that_exists(self):
-        os.mkdir("out")
-        os.symlink("out", "folder")
-        os.symlink("o.csv", "out/link")
-        os.symlink("folder/link", "chain")
-        for old_file in [{}, {"out/o.csv": "old"}]:
-            write(old_file)
-            for other in ["out/o.csv", "out/../out/o.csv", os.path.abspath("out/o.csv"), "folder/o.csv", "out/link", "chain"]:
-                for out, report in [("out/o.csv", other), (other, "out/o.csv")]:
-                    self.assert_refused(f"--report {report}", 1, "--report would overwrite the training file", out=out)
-
-    def test_it_cannot_be_where_the_summary_goes(self):
-        message = "--report is standard output, where the summary goes"
-        self.assert_refused("--report /dev/stdout", 1, message)
-        write({"log.txt": "earlier steps\n"})
-        with open("log.txt", "a") as log:
-            self.assertEqual(bridge("--report log.txt", stdout=log), (1, None, f"bridge: {message}\n"))
-        self.assertEqual(read("log.txt"), "earlier steps\n")
 
 
 unittest.main()

@@ -211,9 +211,5 @@ class BadTables(Case):
         write({"l.csv": "entity,time,visits__n\nann,2026-03-10T00:00:00Z,1\n"})
         self.assert_refused("--table orders --table visits", 1, "the training file would have two columns named visits__n")
 
-    def test_the_output_cannot_be_in_a_table(self):
-        refusal = (1, "", "bridge: --out is inside the snapshot folder\n")
-        self.assertEqual(bridge("--table orders", out="s/orders/a.csv"), refusal)
-
 
 unittest.main()

@@ -185,6 +185,18 @@ class BadTables(Case):
         ]:
             self.assert_refused(f"--table orders --table {table}", 1, f"{table}: {message}")
 
+    def test_two_rows_that_disagree_about_one_instant(self):
+        write({
+            "s/t/a.csv": "entity,time,n\nann,2026-03-01T00:00:00Z,3\n",
+            "s/t/b.csv": "entity,time,n\nann,2026-03-01T01:00:00+01:00,4\n",
+        })
+        message = "t: s/t/b.csv: line 2: 'ann' already has different values at 2026-03-01T01:00:00+01:00"
+        self.assert_refused("--table t", 1, message)
+
+    def test_a_table_with_only_hidden_and_compressed_files(self):
+        write({"s/u/.a.csv": ORDERS, "s/u/b.csv.gz": "x"})
+        self.assert_refused("--table orders --table u", 1, "u: s/u: there are no .csv files in it")
+
     def test_a_link_that_leads_out_of_the_snapshot_folder(self):
         write({"s2/a.csv": ORDERS})
 

@@ -1,15 +1,9 @@
 import sim
 import tasks
-import ./fakes { CannedServer, row }
+import ./fakes { CannedServer, load_sample, row }
 
 const march_1 = instants.parse("2026-03-01T00:00:00Z") else panic("that's a time")
 const march_8 = instants.parse("2026-03-08T00:00:00Z") else panic("that's a time")
-
-fn load_sample() -> Server {
-  :ok(server) =
-    Server.load(grants.readable("testdata/snapshots"), none) else panic("the sample loads")
-  server
-}
 
 test "the Python server answers one request after another from its loaded tables" {
   server = load_sample()

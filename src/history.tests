@@ -1,14 +1,7 @@
-import grants
 import sim
 import tasks
-import ./fakes { label, row }
+import ./fakes { label, load_sample, row }
 import ./instants
-
-fn load_sample() -> Server {
-  :ok(server) =
-    Server.load(grants.readable("testdata/snapshots"), none) else panic("the sample loads")
-  server
-}
 
 test "each entity is requested as of its last label" {
   expect requests_for([label("bob", 7), label("ann", -1), label("bob", 9), label("bob", 8)])

@@ -9,6 +9,7 @@ import io
 import runtime
 import system
 import tasks
+import ./failures { BadFile, TableFailure, TableProblem }
 import ./features { Features, Row, Server, Snapshot }
 import ./history
 import ./join { Joined }
@@ -38,8 +39,6 @@ Options is cli.Cli {
 }
 
 const standard_output: Path = "/dev/stdout"
-
-type Failure = bad_file(Text) | rejected(Table, Text) | stopped(Table, Text)
 
 // A table is fetched once, and that stops at the first rejected response. A run can't then ask
 // again, even of another table, or save without it.
@@ -182,12 +181,12 @@ fn check_output(option: Str, output: Path, options: Options) {
   }
 
   if io.is_same_file(output, options.labels.path()) {
-    fail Failure.bad_file("{option} would overwrite the labels")
+    fail BadFile { message: "{option} would overwrite the labels" }
   }
 
   if io.is_same_file(output, standard_output) and io.stat(output)?.kind != :char_device {
     printed = if options.report is none { "report" } else { "summary" }
-    fail Failure.bad_file("{option} is standard output, where the {printed} goes")
+    fail BadFile { message: "{option} is standard output, where the {printed} goes" }
   }
 
   // For a missing folder, is_within would look at its parents, which the limits don't allow.
@@ -196,14 +195,14 @@ fn check_output(option: Str, output: Path, options: Options) {
 
   // A save follows a link to a file that doesn't exist yet, but is_within doesn't.
   if io.is_within(file_details.resolve_link(output), snapshots) {
-    fail Failure.bad_file("{option} is inside the snapshot folder")
+    fail BadFile { message: "{option} is inside the snapshot folder" }
   }
 }
 
 fn check_report(report: Path, options: Options) {
   check_output("--report", report, options)
   if is_same_place(report, options.out.path()) and io.stat(report)?.kind != :char_device {
-    fail Failure.bad_file("--report would overwrite the training file")
+    fail BadFile { message: "--report would overwrite the training file" }
   }
 }
 
@@ -223,22 +222,22 @@ fn check_outputs(options: Options) {
 // The sandbox doesn't grant such a path, so the server would find the folder unreadable.
 fn check_folder_name(snapshots: cli.File) {
   if snapshots.text().has('\n') {
-    fail Failure.bad_file(
-      "the snapshot folder's name has a line break in it, so the feature server can't be given it"
-    )
+    fail BadFile {
+      message: "the snapshot folder's name has a line break in it, so the feature server can't be given it",
+    }
   }
 }
 
 fn read_labels(options: Options) -> LabelFile {
   text = io.read_text(options.labels.path())
-  labels.parse(text) catch e { fail Failure.bad_file("{options.labels}: {e}") }
+  labels.parse(text) catch e { fail BadFile { message: "{options.labels}: {e}" } }
 }
 
 // Where the labels came from. `stat` says which file was there when they were read.
 data Source { path: Path, stat: io.Stat? }
 
 // The labels may have been moved or replaced since they were read, so this looks for both files.
-fn check_snapshots(snapshots: [Snapshot], source: Source, table: Table) {
+fn check_snapshots(snapshots: [Snapshot], source: Source) {
   claim if succeeds {
     promises.are_apart_from(snapshots, source.stat) and any io.stat(path) returned stat {
       path == source.path and promises.are_apart_from(snapshots, stat)
@@ -246,8 +245,7 @@ fn check_snapshots(snapshots: [Snapshot], source: Source, table: Table) {
   }
 
   if has_file(snapshots, source.stat) or has_file(snapshots, io.stat(source.path)) {
-    message = "--labels is one of the snapshots, so each label would be joined to itself"
-    fail Failure.bad_file(table.prefix(": ") + message)
+    fail TableProblem.labels_are_a_snapshot
   }
 }
 
@@ -259,9 +257,9 @@ fn has_file(snapshots: [Snapshot], stat: io.Stat?) -> Bool {
 fn start_server(snapshots: grants.Readable, table: Table) -> Server {
   match take Server.load(snapshots, table.name) {
     :ok(server) => server
-    :failed(error) => fail Failure.bad_file(table.prefix(": ") + error.message)
+    :failed(error) => fail TableProblem.bad_snapshots(error.message)
     :timed_out | :canceled | :malformed =>
-      fail Failure.stopped(table, "the feature server didn't start")
+      fail TableProblem.server_stopped("the feature server didn't start")
   }
 }
 
@@ -285,14 +283,14 @@ fn ask_server(folder: grants.Readable, table: Table, file: LabelFile, source: So
 
   server = start_server(folder, table)
   snapshots = server.snapshots()
-  check_snapshots(snapshots, source, table)
+  check_snapshots(snapshots, source)
   feature_names = server.feature_names()
 
   // The whole header is checked later. This saves the user a long wait for the commonest clash.
   training.check_distinct(file.columns + training.columns_of(table, feature_names))
 
   rows = history.fetch(server, history.requests_for(file.labels)) catch _ {
-    fail Failure.rejected(table, "it can't be read as rows")
+    fail TableProblem.response_rejected("it can't be read as rows")
   }
 
   Fetched { feature_names, rows, snapshots }
@@ -306,13 +304,12 @@ fn fetch_rows(folder: grants.Readable, table: Table, file: LabelFile, source: So
 
   tasks.isolated(() => ask_server(folder, table, file, source)) catch tasks.StopReport(report) {
     if runtime.last_stop()?.kind == "Ensures" {
-      fail Failure.rejected(
-        table,
-        "a row wasn't requested, is after the requested time, or is out of entity-then-time order",
+      fail TableProblem.response_rejected(
+        "a row wasn't requested, is after the requested time, or is out of entity-then-time order"
       )
     }
 
-    fail Failure.stopped(table, "fetching the features stopped: {report}")
+    fail TableProblem.server_stopped("fetching the features stopped: {report}")
   }
 }
 
@@ -337,7 +334,7 @@ fn join_table(folder: grants.Readable, table: Table, file: LabelFile, source: So
   }
 
   if not part.has_right_widths() {
-    fail Failure.rejected(table, "a row doesn't have one value for each feature")
+    fail TableProblem.response_rejected("a row doesn't have one value for each feature")
   }
 
   part
@@ -363,7 +360,14 @@ fn join_tables(
   claim if succeeds { has_no_table_failed() }
 
   var joined = List<Joined>()
-  for table in chosen { joined.push(join_table(folder, table, file, source)) }
+  for table in chosen {
+    part = join_table(folder, table, file, source) catch TableProblem(problem) {
+      fail TableFailure { table, problem }
+    }
+
+    joined.push(part)
+  }
+
   joined
 }
 
@@ -430,15 +434,9 @@ fn main() -> u8 {
     return match e {
       tables.BadOptions(bad) => report_error(2, "{bad.message} (see --help)")
       io.Error(error) => report_error(1, error.unquoted())
-      training.ColumnClash(clash) => {
-        // A LogLine quotes a name that's empty or isn't a plain word.
-        message: LogLine = "the training file would have two columns named {clash.name}"
-        report_error(1, "{message}")
-      }
-      Failure(:bad_file(message)) => report_error(1, message)
-      Failure(:stopped(table, message)) => report_error(1, table.prefix(": ") + message)
-      Failure(:rejected(table, reason)) =>
-        report_error(3, table.prefix(": ") + "the feature server's response was rejected: {reason}")
+      BadFile(bad) => report_error(1, bad.message)
+      training.ColumnClash(clash) => report_error(1, "{clash}")
+      TableFailure(failure) => report_error(failure.exit_code(), failure.message())
     }
   }
 

@@ -9,6 +9,11 @@ import ./warnings { Warning }
 
 pub data ColumnClash { name: Text }
 
+pub ColumnClash is Shown {
+  // A LogLine quotes a name that's empty or isn't a plain word.
+  fn text(self) -> LogLine { "the training file would have two columns named {@name}" }
+}
+
 pub spec fn are_distinct(names: [List<u8>]) -> Bool {
   every later in 0..names.size {
     every earlier in 0..later { names[earlier] != names[later] }

@@ -13,6 +13,7 @@ import ./failures { BadFile, TableFailure, TableProblem }
 import ./features { Features, Row, Server, Snapshot }
 import ./history
 import ./join { Joined }
+import ./label_input { LabelInput }
 import ./labels { LabelFile }
 import ./promises
 import ./tables { Table }
@@ -44,7 +45,7 @@ const standard_output: Path = "/dev/stdout"
 // again, even of another table, or save without it.
 claim before history.fetch(_, _, _) inside join_table { not history.fetch called }
 claim never uses Features.rows_as_of except [history.fetch]
-claim before join_table(_, _, _, _) { has_no_table_failed() }
+claim before join_table(_, _, _) { has_no_table_failed() }
 claim before io.save(_, _, _) { has_no_table_failed() }
 
 // A call that fails or panics has no result.
@@ -67,10 +68,10 @@ spec fn are_inputs_of(file: LabelFile, chosen: [Table], options: Options) -> Boo
 // too old. The claims on join_tables and join_table say what each table holds.
 claim before io.save(_, text, _) {
   io.save called or any cli.read<Options>(_, _, _, _, _) returned options {
-    any join_tables(_, chosen, file, _) returned joined {
-      are_inputs_of(file, chosen, options)
+    any join_tables(_, chosen, input) returned joined {
+      are_inputs_of(input.file, chosen, options)
         and joined.size == chosen.size
-        and training.is_file_of(text, file, joined)
+        and training.is_file_of(text, input.file, joined)
         and every at, table in chosen {
           promises.has_no_leak(text, table, joined[at].feature_names.size)
         }
@@ -82,8 +83,8 @@ claim before io.save(_, text, _) {
 claim before io.save(_, _, _) {
   any cli.read<Options>(_, _, _, _, _) returned options {
     any io.stat(path) returned stat {
-      path == options.labels.path() and every join_tables(_, _, _, _) returned joined {
-        every part in joined { promises.are_apart_from(part.snapshots, stat) }
+      path == options.labels.path() and every join_tables(_, _, _) returned joined {
+        every part in joined { promises.excludes_file(part.snapshots, stat) }
       }
     }
   }
@@ -93,14 +94,14 @@ claim before io.save(_, _, _) {
 // file's text was ready. It's given once that file is saved.
 claim before io.write_stdout(text) {
   io.save returned _ and any cli.read<Options>(_, _, _, _, _) returned options {
-    any join_tables(_, chosen, file, _) returned joined {
-      are_inputs_of(file, chosen, options)
+    any join_tables(_, chosen, input) returned joined {
+      are_inputs_of(input.file, chosen, options)
         and training.to_csv returned _
         and after training.to_csv(_, _) returned _ {
           any list_folders(path, parts) returned folders {
             path == options.snapshots.path()
               and parts == joined
-              and is_report_given(text, options, file, joined, folders)
+              and is_report_given(text, options, input.file, joined, folders)
           }
         }
     }
@@ -228,32 +229,6 @@ fn check_folder_name(snapshots: cli.File) {
   }
 }
 
-fn read_labels(options: Options) -> LabelFile {
-  text = io.read_text(options.labels.path())
-  labels.parse(text) catch e { fail BadFile { message: "{options.labels}: {e}" } }
-}
-
-// Where the labels came from. `stat` says which file was there when they were read.
-data Source { path: Path, stat: io.Stat? }
-
-// The labels may have been moved or replaced since they were read, so this looks for both files.
-fn check_snapshots(snapshots: [Snapshot], source: Source) {
-  claim if succeeds {
-    promises.are_apart_from(snapshots, source.stat) and any io.stat(path) returned stat {
-      path == source.path and promises.are_apart_from(snapshots, stat)
-    }
-  }
-
-  if has_file(snapshots, source.stat) or has_file(snapshots, io.stat(source.path)) {
-    fail TableProblem.labels_are_a_snapshot
-  }
-}
-
-fn has_file(snapshots: [Snapshot], stat: io.Stat?) -> Bool {
-  file = stat else return false
-  snapshots.any(snapshot => snapshot.device == file.device and snapshot.inode == file.inode)
-}
-
 fn start_server(snapshots: grants.Readable, table: Table) -> Server {
   match take Server.load(snapshots, table.name) {
     :ok(server) => server
@@ -277,19 +252,21 @@ spec fn is_fetched_for(fetched: Fetched, table: Table, file: LabelFile) -> Bool 
     and every label in file.labels { history.was_asked_about(label) }
 }
 
-fn ask_server(folder: grants.Readable, table: Table, file: LabelFile, source: Source) -> Fetched {
-  claim if succeeds { is_fetched_for(result, table, file) }
-  claim if succeeds { promises.are_apart_from(result.snapshots, source.stat) }
+fn ask_server(folder: grants.Readable, table: Table, input: LabelInput) -> Fetched {
+  claim if succeeds { is_fetched_for(result, table, input.file) }
+  claim if succeeds {
+    promises.excludes_file(result.snapshots, input.stat_when_read)
+  }
 
   server = start_server(folder, table)
   snapshots = server.snapshots()
-  check_snapshots(snapshots, source)
+  input.check_not_among(snapshots)
   feature_names = server.feature_names()
 
   // The whole header is checked later. This saves the user a long wait for the commonest clash.
-  training.check_distinct(file.columns + training.columns_of(table, feature_names))
+  training.check_distinct(input.file.columns + training.columns_of(table, feature_names))
 
-  rows = history.fetch(server, history.requests_for(file.labels)) catch _ {
+  rows = history.fetch(server, history.requests_for(input.file.labels)) catch _ {
     fail TableProblem.response_rejected("it can't be read as rows")
   }
 
@@ -298,11 +275,13 @@ fn ask_server(folder: grants.Readable, table: Table, file: LabelFile, source: So
 
 // A call panics if Python crashes, or if its response breaks one of the port's guarded claims.
 // Isolating the calls gives each of those a message and an exit code of its own.
-fn fetch_rows(folder: grants.Readable, table: Table, file: LabelFile, source: Source) -> Fetched {
-  claim if succeeds { is_fetched_for(result, table, file) }
-  claim if succeeds { promises.are_apart_from(result.snapshots, source.stat) }
+fn fetch_rows(folder: grants.Readable, table: Table, input: LabelInput) -> Fetched {
+  claim if succeeds { is_fetched_for(result, table, input.file) }
+  claim if succeeds {
+    promises.excludes_file(result.snapshots, input.stat_when_read)
+  }
 
-  tasks.isolated(() => ask_server(folder, table, file, source)) catch tasks.StopReport(report) {
+  tasks.isolated(() => ask_server(folder, table, input)) catch tasks.StopReport(report) {
     if runtime.last_stop()?.kind == "Ensures" {
       fail TableProblem.response_rejected(
         "a row wasn't requested, is after the requested time, or is out of entity-then-time order"
@@ -314,22 +293,24 @@ fn fetch_rows(folder: grants.Readable, table: Table, file: LabelFile, source: So
 }
 
 // This is all that a table's features depend on, so the other tables can't change them.
-fn join_table(folder: grants.Readable, table: Table, file: LabelFile, source: Source) -> Joined {
+fn join_table(folder: grants.Readable, table: Table, input: LabelInput) -> Joined {
   claim if succeeds {
-    history.fetch returned _ and promises.is_join_of(result, table, file)
+    history.fetch returned _ and promises.is_join_of(result, table, input.file)
   }
 
   claim if succeeds {
-    join.is_safe(result.features, file.labels, table) and result.has_right_widths()
+    join.is_safe(result.features, input.file.labels, table) and result.has_right_widths()
   }
 
-  claim if succeeds { promises.are_apart_from(result.snapshots, source.stat) }
+  claim if succeeds {
+    promises.excludes_file(result.snapshots, input.stat_when_read)
+  }
 
-  Fetched { feature_names, rows, snapshots } = fetch_rows(folder, table, file, source)
+  Fetched { feature_names, rows, snapshots } = fetch_rows(folder, table, input)
   part = Joined {
     table,
     feature_names,
-    features: join.point_in_time(file.labels, rows, table),
+    features: join.point_in_time(input.file.labels, rows, table),
     snapshots,
   }
 
@@ -341,19 +322,14 @@ fn join_table(folder: grants.Readable, table: Table, file: LabelFile, source: So
 }
 
 // The tables take turns, so the server only has to hold one at a time.
-fn join_tables(
-  folder: grants.Readable,
-  chosen: [Table],
-  file: LabelFile,
-  source: Source,
-) -> List<Joined> {
+fn join_tables(folder: grants.Readable, chosen: [Table], input: LabelInput) -> List<Joined> {
   claim if succeeds {
     result.size == chosen.size and every at, part in result {
-      join_table(_, chosen[at], file, _) returned part
+      join_table(_, chosen[at], input) returned part
         and part.table == chosen[at]
         and part.has_right_widths()
-        and join.is_safe(part.features, file.labels, part.table)
-        and promises.are_apart_from(part.snapshots, source.stat)
+        and join.is_safe(part.features, input.file.labels, part.table)
+        and promises.excludes_file(part.snapshots, input.stat_when_read)
     }
   }
 
@@ -361,7 +337,7 @@ fn join_tables(
 
   var joined = List<Joined>()
   for table in chosen {
-    part = join_table(folder, table, file, source) catch TableProblem(problem) {
+    part = join_table(folder, table, input) catch TableProblem(problem) {
       fail TableFailure { table, problem }
     }
 
@@ -392,21 +368,20 @@ fn run(options: Options) {
   chosen = tables.choose(options.table_names, options.delays, options.max_ages)
   check_outputs(options)
   check_folder_name(options.snapshots)
-  source = Source { path: options.labels.path(), stat: io.stat(options.labels.path()) }
-  file = read_labels(options)
-  joined = join_tables(grants.readable(options.snapshots.path()), chosen, file, source)
-  prove every part in joined { promises.are_apart_from(part.snapshots, source.stat) }
-  text = training.to_csv(file, joined)
-  proof promises.joins_never_leak(text, file, joined)
+  input = label_input.load(options.labels.path())
+  joined = join_tables(grants.readable(options.snapshots.path()), chosen, input)
+  prove every part in joined { promises.excludes_file(part.snapshots, input.stat_when_read) }
+  text = training.to_csv(input.file, joined)
+  proof promises.joins_never_leak(text, input.file, joined)
 
   // The folders are listed this late so that an export which arrived during the run is named too.
-  noticed = warnings.for_inputs(file, list_folders(options.snapshots.path(), joined))
+  noticed = warnings.for_inputs(input.file, list_folders(options.snapshots.path(), joined))
 
   // A link may have changed since the first check, which only saves the user a long wait.
   check_outputs(options)
   io.save(options.out.path(), text)
 
-  report = training.report(file.labels, joined, noticed)
+  report = training.report(input.file.labels, joined, noticed)
   if options.report is some(report_file) {
     // That save took time. And on a disk that ignores case, only now can a clash with it be seen.
     check_report(report_file.path(), options)

@@ -37,7 +37,7 @@ pub spec fn is_join_of(part: Joined, table: Table, file: LabelFile) -> Bool {
 }
 
 // True if none of the snapshots is the file that has this stat.
-pub spec fn are_apart_from(snapshots: [Snapshot], stat: io.Stat?) -> Bool {
+pub spec fn excludes_file(snapshots: [Snapshot], stat: io.Stat?) -> Bool {
   opaque
   if stat is some(file) {
     every snapshot in snapshots {

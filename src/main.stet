@@ -3,43 +3,23 @@
 //
 // Joins labeled events to the features that the Python server had for them at the time.
 import cli
-import file_details
 import grants
 import io
 import runtime
 import system
 import tasks
+import ./command_line { Options }
 import ./failures { BadFile, TableFailure, TableProblem }
 import ./features { Features, Row, Server, Snapshot }
 import ./history
 import ./join { Joined }
 import ./label_input { LabelInput }
 import ./labels { LabelFile }
+import ./outputs
 import ./promises
 import ./tables { Table }
 import ./training
 import ./warnings { Folder }
-
-// Builds a training file, in which each label has the latest features at or before its time.
-data Options {
-  snapshots: cli.File,             // the folder of feature snapshots
-  labels: cli.File,                // the labeled events, as CSV
-  out: cli.File,                   // where to save the training file
-  report: cli.File?,               // save the report here, and print only its warnings and counts
-  table_names: List<tables.Name>,  // a subfolder to join as a table, in place of the folder itself
-  delays: List<Text>,              // how long after its stamp a row is known, such as 6h
-  max_ages: List<Text>,            // how long after its stamp a row expires, such as 7d
-}
-
-Options is cli.Cli {
-  snapshots as "--snapshots FOLDER"
-  report as "--report FILE"
-  table_names as "--table NAME"
-  delays as "--delay [NAME=]SPAN"
-  max_ages as "--max-age [NAME=]SPAN"
-}
-
-const standard_output: Path = "/dev/stdout"
 
 // A table is fetched once, and that stops at the first rejected response. A run can't then ask
 // again, even of another table, or save without it.
@@ -141,83 +121,16 @@ claim before io.save(_, _, _) {
 
 claim before io.save(path, _, _) {
   any cli.read<Options>(_, _, _, _, _) returned options {
-    (if io.save called { is_report_file(path, options) } else { path == options.out.path() })
+    (if io.save called {
+      outputs.is_report_file(path, options)
+    } else {
+      path == options.out.path()
+    })
       and training.to_csv returned _
       and after training.to_csv(_, _) returned _ {
-        is_apart_from_inputs(path, options) and is_apart_from_standard_output(path)
+        outputs.is_apart_from_inputs(path, options) and outputs.is_apart_from_standard_output(path)
       }
   }
-}
-
-// True if --report names this path, and since the training file was saved, it was seen not to be
-// that.
-spec fn is_report_file(path: Path, options: Options) -> Bool {
-  options.report is some(report)
-    and path == report.path()
-    and after io.save(saved, _, _) returned _ {
-      io.is_same_file(path, saved) returned false or is_device(path)
-    }
-}
-
-spec fn is_apart_from_inputs(output: Path, options: Options) -> Bool {
-  io.is_same_file(output, options.labels.path()) returned false
-    and any file_details.resolve_link(link) returned target {
-      link == output and io.is_within(target, options.snapshots.path()) returned false
-    }
-}
-
-// A device such as a terminal or /dev/null keeps nothing, so it can take more than one output.
-spec fn is_device(output: Path) -> Bool {
-  any io.stat(path) returned stat { path == output and stat?.kind == :char_device }
-}
-
-spec fn is_apart_from_standard_output(output: Path) -> Bool {
-  io.is_same_file(output, standard_output) returned false or is_device(output)
-}
-
-// `option` is the one that names `output`.
-fn check_output(option: Str, output: Path, options: Options) {
-  claim if succeeds {
-    is_apart_from_inputs(output, options) and is_apart_from_standard_output(output)
-  }
-
-  if io.is_same_file(output, options.labels.path()) {
-    fail BadFile { message: "{option} would overwrite the labels" }
-  }
-
-  if io.is_same_file(output, standard_output) and io.stat(output)?.kind != :char_device {
-    printed = if options.report is none { "report" } else { "summary" }
-    fail BadFile { message: "{option} is standard output, where the {printed} goes" }
-  }
-
-  // For a missing folder, is_within would look at its parents, which the limits don't allow.
-  snapshots = options.snapshots.path()
-  if not io.exists(snapshots) { fail io.error(snapshots, :missing) }
-
-  // A save follows a link to a file that doesn't exist yet, but is_within doesn't.
-  if io.is_within(file_details.resolve_link(output), snapshots) {
-    fail BadFile { message: "{option} is inside the snapshot folder" }
-  }
-}
-
-fn check_report(report: Path, options: Options) {
-  check_output("--report", report, options)
-  if is_same_place(report, options.out.path()) and io.stat(report)?.kind != :char_device {
-    fail BadFile { message: "--report would overwrite the training file" }
-  }
-}
-
-// Unlike is_same_file alone, this also works for a file that hasn't been saved yet.
-fn is_same_place(first: Path, second: Path) -> Bool {
-  if io.is_same_file(first, second) { return true }
-  first_target = file_details.resolve_link(first)
-  second_target = file_details.resolve_link(second)
-  io.is_within(first_target, second_target) and io.is_within(second_target, first_target)
-}
-
-fn check_outputs(options: Options) {
-  check_output("--out", options.out.path(), options)
-  if options.report is some(report) { check_report(report.path(), options) }
 }
 
 // The sandbox doesn't grant such a path, so the server would find the folder unreadable.
@@ -366,7 +279,7 @@ fn list_folders(snapshot_folder: Path, joined: [Joined]) -> List<Folder> {
 
 fn run(options: Options) {
   chosen = tables.choose(options.table_names, options.delays, options.max_ages)
-  check_outputs(options)
+  outputs.check_all(options)
   check_folder_name(options.snapshots)
   input = label_input.load(options.labels.path())
   joined = join_tables(grants.readable(options.snapshots.path()), chosen, input)
@@ -378,13 +291,13 @@ fn run(options: Options) {
   noticed = warnings.for_inputs(input.file, list_folders(options.snapshots.path(), joined))
 
   // A link may have changed since the first check, which only saves the user a long wait.
-  check_outputs(options)
+  outputs.check_all(options)
   io.save(options.out.path(), text)
 
   report = training.report(input.file.labels, joined, noticed)
   if options.report is some(report_file) {
     // That save took time. And on a disk that ignores case, only now can a clash with it be seen.
-    check_report(report_file.path(), options)
+    outputs.check_report(report_file.path(), options)
     io.save(report_file.path(), report)
     io.write_stdout(training.summary(joined, noticed))
   } else {

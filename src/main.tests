@@ -2,7 +2,7 @@
 import sim
 import server/scenarios { CommandResult, check_all_or_nothing, read_file, run_command, write_file }
 import ./fakes { CannedServer, row }
-import ./features { Features }
+import ./features { Features, Row, Server }
 
 const command = "--snapshots testdata/snapshots --labels labels.csv --out training.csv"
 

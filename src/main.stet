@@ -13,12 +13,13 @@ import ./history
 import ./join { Joined }
 import ./label_input { LabelInput }
 import ./labels { LabelFile }
+import ./listings { Listing }
 import ./outputs
 import ./promises
 import ./server_calls { Fetched }
 import ./tables { Table }
 import ./training
-import ./warnings { Folder }
+import ./warnings
 
 // A table is fetched once, and that stops at the first rejected response. A run can't then ask
 // again, even of another table, or save without it.
@@ -77,10 +78,10 @@ claim before io.write_stdout(text) {
       are_inputs_of(input.file, chosen, options)
         and training.to_csv returned _
         and after training.to_csv(_, _) returned _ {
-          any list_folders(path, parts) returned folders {
+          any listings.list_folders(path, parts) returned listing {
             path == options.snapshots.path()
               and parts == joined
-              and is_report_given(text, options, input.file, joined, folders)
+              and is_report_given(text, options, input.file, joined, listing)
           }
         }
     }
@@ -98,14 +99,14 @@ spec fn is_report_given(
   options: Options,
   file: LabelFile,
   joined: [Joined],
-  folders: [Folder],
+  listing: Listing,
 ) -> Bool {
   match options.report {
-    none => promises.is_report(printed, file, joined, folders)
-    some(report) => promises.is_summary(printed, file, joined, folders)
+    none => promises.is_report(printed, file, joined, listing)
+    some(report) => promises.is_summary(printed, file, joined, listing)
       and last io.save(path, saved, _) returned _
       and path == report.path()
-      and promises.is_report(saved, file, joined, folders)
+      and promises.is_report(saved, file, joined, listing)
   }
 }
 
@@ -187,23 +188,6 @@ fn join_tables(folder: grants.Readable, chosen: [Table], input: LabelInput) -> L
   joined
 }
 
-fn list_folders(snapshot_folder: Path, joined: [Joined]) -> List<Folder> {
-  claim if succeeds { promises.are_folders_of(result, joined, snapshot_folder) }
-
-  var folders = List<Folder>()
-  for part in joined {
-    entries = io.list_names(part.table.folder(snapshot_folder))
-    folders.push(Folder { table: part.table, entries, snapshots: part.snapshots })
-  }
-
-  table_names = joined.filter_map(part => part.table.name)
-  if not table_names.is_empty() {
-    folders.push(Folder { table: Table {}, entries: io.list_names(snapshot_folder), table_names })
-  }
-
-  folders
-}
-
 fn run(options: Options) {
   chosen = tables.choose(options.table_names, options.delays, options.max_ages)
   outputs.check_all(options)
@@ -215,7 +199,8 @@ fn run(options: Options) {
   proof promises.joins_never_leak(text, input.file, joined)
 
   // The folders are listed this late so that an export which arrived during the run is named too.
-  noticed = warnings.for_inputs(input.file, list_folders(options.snapshots.path(), joined))
+  listing = listings.list_folders(options.snapshots.path(), joined)
+  noticed = warnings.for_inputs(input.file, listing)
 
   // A link may have changed since the first check, which only saves the user a long wait.
   outputs.check_all(options)

@@ -8,9 +8,10 @@ import ./features { Features, Snapshot }
 import ./history
 import ./join { Feature, Joined }
 import ./labels { Label, LabelFile }
+import ./listings { Listing }
 import ./tables { Table }
 import ./training
-import ./warnings { Folder }
+import ./warnings
 
 // True if the server was asked about the label, and `feature` is what it should have, given all of
 // the rows in the server's responses.
@@ -52,38 +53,35 @@ spec fn was_listed(path: Path, entries: [Text]) -> Bool {
   any io.list_names(listed) returned names { listed == path and names == entries }
 }
 
-// True if these are the tables' folders, each with the snapshots that the server says it read
-// there. If the tables have names, the snapshot folder comes last, and only they count as read in
-// it.
-pub spec fn are_folders_of(folders: [Folder], joined: [Joined], snapshot_folder: Path) -> Bool {
+// True if the listing has each table's folder, with the snapshots that the server says it read
+// there, and if the tables have names, the folder that holds them.
+pub spec fn is_listing_of(listing: Listing, joined: [Joined], snapshot_folder: Path) -> Bool {
   names = joined.filter_map(part => part.table.name)
-  folders.size == joined.size + (if names.size > 0 { 1 } else { 0 })
-    and (every at, part in joined {
-      folders[at].table == part.table
-        and was_listed(part.table.folder(snapshot_folder), folders[at].entries)
-        and folders[at].snapshots == part.snapshots
-        and folders[at].table_names.size == 0
+  listing.table_folders.size == joined.size
+    and (every at, folder in listing.table_folders {
+      folder.table == joined[at].table
+        and was_listed(folder.table.folder(snapshot_folder), folder.entries)
+        and folder.snapshots == joined[at].snapshots
     })
-    and every top in folders[joined.size..] {
-      top.table.name is none
-        and was_listed(snapshot_folder, top.entries)
-        and top.snapshots.size == 0
-        and top.table_names == names
+    and match listing.top {
+      none => names.size == 0
+      some(top) =>
+        names.size > 0 and top.table_names == names and was_listed(snapshot_folder, top.entries)
     }
 }
 
 // True if `text` is the right report for these labels, tables and folders.
-pub spec fn is_report(text: [u8], file: LabelFile, joined: [Joined], folders: [Folder]) -> Bool {
+pub spec fn is_report(text: [u8], file: LabelFile, joined: [Joined], listing: Listing) -> Bool {
   any warnings.for_inputs(_, _) returned noticed {
-    warnings.are_for_inputs(noticed, file, folders)
+    warnings.are_for_inputs(noticed, file, listing)
       and training.is_report_of(text, file.labels, joined, noticed)
   }
 }
 
 // True if `text` has all of that report's warnings and counts, and nothing else.
-pub spec fn is_summary(text: [u8], file: LabelFile, joined: [Joined], folders: [Folder]) -> Bool {
+pub spec fn is_summary(text: [u8], file: LabelFile, joined: [Joined], listing: Listing) -> Bool {
   any warnings.for_inputs(_, _) returned noticed {
-    warnings.are_for_inputs(noticed, file, folders) and text == training.summary_of(joined, noticed)
+    warnings.are_for_inputs(noticed, file, listing) and text == training.summary_of(joined, noticed)
   }
 }
 

@@ -1,6 +1,9 @@
-fn lines_for(folders: [Folder]) -> Text {
+import ./features { Snapshot }
+import ./tables { Table }
+
+fn lines_for(listing: Listing) -> Text {
   file = LabelFile { columns: [], labels: [], ends_in_line_feed: true }
-  for_inputs(file, folders).map(warning => warning.line()).join("")
+  for_inputs(file, listing).map(warning => warning.line()).join("")
 }
 
 fn snapshot(name: Str, ends_in_line_feed: Bool) -> Snapshot {
@@ -8,25 +11,24 @@ fn snapshot(name: Str, ends_in_line_feed: Bool) -> Snapshot {
 }
 
 test "several folders' warnings go together, in the order of their whole names" {
-  visits = Folder {
+  visits = TableFolder {
     table: Table { name: "visits" },
     entries: [".tmp.csv", "a.csv", "b.csv"],
     snapshots: [snapshot("a.csv", false)],
   }
 
-  orders = Folder {
+  orders = TableFolder {
     table: Table { name: "orders" },
     entries: ["a.csv", "b.csv", "visits"],
     snapshots: [snapshot("a.csv", true), snapshot("b.csv", true)],
   }
 
-  top = Folder {
-    table: Table {},
+  top = TopFolder {
     entries: [".git", "a.csv", "orders", "orders-2", "orders2", "visits"],
     table_names: ["visits", "orders"],
   }
 
-  expect lines_for([visits, orders, top]) == """
+  expect lines_for(Listing { table_folders: [visits, orders], top }) == """
     warning: a.csv is in the snapshot folder, but wasn't read
     warning: orders-2 is in the snapshot folder, but wasn't read
     warning: orders/visits is in the snapshot folder, but wasn't read

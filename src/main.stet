@@ -7,31 +7,27 @@ import grants
 import io
 import system
 import ./command_line { Options }
-import ./failures { BadFile, TableFailure, TableProblem }
+import ./failures { BadFile, TableFailure }
 import ./features { Features }
 import ./history
 import ./join { Joined }
-import ./label_input { LabelInput }
+import ./label_input
 import ./labels { LabelFile }
 import ./listings { Listing }
 import ./outputs
 import ./promises
-import ./server_calls { Fetched }
+import ./server_calls
+import ./table_joins
 import ./tables { Table }
 import ./training
 import ./warnings
 
 // A table is fetched once, and that stops at the first rejected response. A run can't then ask
 // again, even of another table, or save without it.
-claim before history.fetch(_, _, _) inside join_table { not history.fetch called }
+claim before history.fetch(_, _, _) inside table_joins.join_table { not history.fetch called }
 claim never uses Features.rows_as_of except [history.fetch]
-claim before join_table(_, _, _) { has_no_table_failed() }
-claim before io.save(_, _, _) { has_no_table_failed() }
-
-// A call that fails or panics has no result.
-spec fn has_no_table_failed() -> Bool {
-  every call in join_table.calls { call.result is not none }
-}
+claim before table_joins.join_table(_, _, _) { table_joins.has_no_table_failed() }
+claim before io.save(_, _, _) { table_joins.has_no_table_failed() }
 
 // A crash in Python is a panic in its caller, so only the function that catches those may call it.
 claim never uses Features except [server_calls.fetch_rows]
@@ -48,7 +44,7 @@ spec fn are_inputs_of(file: LabelFile, chosen: [Table], options: Options) -> Boo
 // too old. The claims on join_tables and join_table say what each table holds.
 claim before io.save(_, text, _) {
   io.save called or any cli.read<Options>(_, _, _, _, _) returned options {
-    any join_tables(_, chosen, input) returned joined {
+    any table_joins.join_tables(_, chosen, input) returned joined {
       are_inputs_of(input.file, chosen, options)
         and joined.size == chosen.size
         and training.is_file_of(text, input.file, joined)
@@ -63,7 +59,7 @@ claim before io.save(_, text, _) {
 claim before io.save(_, _, _) {
   any cli.read<Options>(_, _, _, _, _) returned options {
     any io.stat(path) returned stat {
-      path == options.labels.path() and every join_tables(_, _, _) returned joined {
+      path == options.labels.path() and every table_joins.join_tables(_, _, _) returned joined {
         every part in joined { promises.excludes_file(part.snapshots, stat) }
       }
     }
@@ -74,7 +70,7 @@ claim before io.save(_, _, _) {
 // file's text was ready. It's given once that file is saved.
 claim before io.write_stdout(text) {
   io.save returned _ and any cli.read<Options>(_, _, _, _, _) returned options {
-    any join_tables(_, chosen, input) returned joined {
+    any table_joins.join_tables(_, chosen, input) returned joined {
       are_inputs_of(input.file, chosen, options)
         and training.to_csv returned _
         and after training.to_csv(_, _) returned _ {
@@ -133,67 +129,12 @@ claim before io.save(path, _, _) {
   }
 }
 
-// This is all that a table's features depend on, so the other tables can't change them.
-fn join_table(folder: grants.Readable, table: Table, input: LabelInput) -> Joined {
-  claim if succeeds {
-    history.fetch returned _ and promises.is_join_of(result, table, input.file)
-  }
-
-  claim if succeeds {
-    join.is_safe(result.features, input.file.labels, table) and result.has_right_widths()
-  }
-
-  claim if succeeds {
-    promises.excludes_file(result.snapshots, input.stat_when_read)
-  }
-
-  Fetched { feature_names, rows, snapshots } = server_calls.fetch_rows(folder, table, input)
-  part = Joined {
-    table,
-    feature_names,
-    features: join.point_in_time(input.file.labels, rows, table),
-    snapshots,
-  }
-
-  if not part.has_right_widths() {
-    fail TableProblem.response_rejected("a row doesn't have one value for each feature")
-  }
-
-  part
-}
-
-// The tables take turns, so the server only has to hold one at a time.
-fn join_tables(folder: grants.Readable, chosen: [Table], input: LabelInput) -> List<Joined> {
-  claim if succeeds {
-    result.size == chosen.size and every at, part in result {
-      join_table(_, chosen[at], input) returned part
-        and part.table == chosen[at]
-        and part.has_right_widths()
-        and join.is_safe(part.features, input.file.labels, part.table)
-        and promises.excludes_file(part.snapshots, input.stat_when_read)
-    }
-  }
-
-  claim if succeeds { has_no_table_failed() }
-
-  var joined = List<Joined>()
-  for table in chosen {
-    part = join_table(folder, table, input) catch TableProblem(problem) {
-      fail TableFailure { table, problem }
-    }
-
-    joined.push(part)
-  }
-
-  joined
-}
-
 fn run(options: Options) {
   chosen = tables.choose(options.table_names, options.delays, options.max_ages)
   outputs.check_all(options)
   server_calls.check_folder_name(options.snapshots)
   input = label_input.load(options.labels.path())
-  joined = join_tables(grants.readable(options.snapshots.path()), chosen, input)
+  joined = table_joins.join_tables(grants.readable(options.snapshots.path()), chosen, input)
   prove every part in joined { promises.excludes_file(part.snapshots, input.stat_when_read) }
   text = training.to_csv(input.file, joined)
   proof promises.joins_never_leak(text, input.file, joined)

@@ -10,124 +10,16 @@ import ./command_line { Options }
 import ./failures { BadFile, TableFailure }
 import ./features { Features }
 import ./history
-import ./join { Joined }
 import ./label_input
-import ./labels { LabelFile }
-import ./listings { Listing }
+import ./listings
 import ./outputs
 import ./promises
+import ./run_rules
 import ./server_calls
 import ./table_joins
-import ./tables { Table }
+import ./tables
 import ./training
 import ./warnings
-
-// A table is fetched once, and that stops at the first rejected response. A run can't then ask
-// again, even of another table, or save without it.
-claim before history.fetch(_, _, _) inside table_joins.join_table { not history.fetch called }
-claim never uses Features.rows_as_of except [history.fetch]
-claim before table_joins.join_table(_, _, _) { table_joins.has_no_table_failed() }
-claim before io.save(_, _, _) { table_joins.has_no_table_failed() }
-
-// A crash in Python is a panic in its caller, so only the function that catches those may call it.
-claim never uses Features except [server_calls.fetch_rows]
-
-// True if these are the labels and the tables that the command line names.
-spec fn are_inputs_of(file: LabelFile, chosen: [Table], options: Options) -> Bool {
-  tables.are_chosen_by(chosen, options.table_names, options.delays, options.max_ages)
-    and any io.read_text(from, _) returned labels_text {
-      from == options.labels.path() and labels.is_read_from(file, labels_text)
-    }
-}
-
-// What's saved first is the training file for those, and no row of it has a value that's too new or
-// too old. The claims on join_tables and join_table say what each table holds.
-claim before io.save(_, text, _) {
-  io.save called or any cli.read<Options>(_, _, _, _, _) returned options {
-    any table_joins.join_tables(_, chosen, input) returned joined {
-      are_inputs_of(input.file, chosen, options)
-        and joined.size == chosen.size
-        and training.is_file_of(text, input.file, joined)
-        and every at, table in chosen {
-          promises.has_no_leak(text, table, joined[at].feature_names.size)
-        }
-    }
-  }
-}
-
-// No label is joined to itself: the file that --labels names is none of any table's snapshots.
-claim before io.save(_, _, _) {
-  any cli.read<Options>(_, _, _, _, _) returned options {
-    any io.stat(path) returned stat {
-      path == options.labels.path() and every table_joins.join_tables(_, _, _) returned joined {
-        every part in joined { promises.excludes_file(part.snapshots, stat) }
-      }
-    }
-  }
-}
-
-// The report is about those same labels and tables, and what was in their folders once the training
-// file's text was ready. It's given once that file is saved.
-claim before io.write_stdout(text) {
-  io.save returned _ and any cli.read<Options>(_, _, _, _, _) returned options {
-    any table_joins.join_tables(_, chosen, input) returned joined {
-      are_inputs_of(input.file, chosen, options)
-        and training.to_csv returned _
-        and after training.to_csv(_, _) returned _ {
-          any listings.list_folders(path, parts) returned listing {
-            path == options.snapshots.path()
-              and parts == joined
-              and is_report_given(text, options, input.file, joined, listing)
-          }
-        }
-    }
-  }
-}
-
-// It's printed once, and only the command-line parser prints anything else.
-claim before io.write_stdout(_) { io.write_stdout never called }
-claim never uses Stdout except [io.write_stdout, cli.read, cli.report]
-
-// True if the whole report is what's printed, or else it was the last thing saved, as --report, and
-// what's printed is its summary.
-spec fn is_report_given(
-  printed: [u8],
-  options: Options,
-  file: LabelFile,
-  joined: [Joined],
-  listing: Listing,
-) -> Bool {
-  match options.report {
-    none => promises.is_report(printed, file, joined, listing)
-    some(report) => promises.is_summary(printed, file, joined, listing)
-      and last io.save(path, saved, _) returned _
-      and path == report.path()
-      and promises.is_report(saved, file, joined, listing)
-  }
-}
-
-// The only changes to files are an atomic save of --out and then, if that succeeded, one of
-// --report. Both come before anything is printed. Each was seen to be used for nothing else once
-// the text was ready, so none of the run's slow work comes between that look and the save.
-claim never uses files except [files.read, io.save]
-
-claim before io.save(_, _, _) {
-  io.save.calls.size <= 1 and io.save never failed and io.write_stdout never called
-}
-
-claim before io.save(path, _, _) {
-  any cli.read<Options>(_, _, _, _, _) returned options {
-    (if io.save called {
-      outputs.is_report_file(path, options)
-    } else {
-      path == options.out.path()
-    })
-      and training.to_csv returned _
-      and after training.to_csv(_, _) returned _ {
-        outputs.is_apart_from_inputs(path, options) and outputs.is_apart_from_standard_output(path)
-      }
-  }
-}
 
 fn run(options: Options) {
   chosen = tables.choose(options.table_names, options.delays, options.max_ages)
@@ -164,7 +56,7 @@ fn report_error(exit_code: u8, message: Str) -> u8 {
 
 fn main() -> u8 {
   // Apart from --help, it only reports success if it has saved the training file and printed. The
-  // rules at the top say what's printed, and that any report file is saved before that.
+  // rules below say what's printed, and that any report file is saved before that.
   claim if result == 0 {
     cli.read<Options> failed cli.Error { reason: :help, .. }
       or (io.save returned _ and io.write_stdout returned _)
@@ -182,4 +74,35 @@ fn main() -> u8 {
   }
 
   0
+}
+
+// The rules of a whole run. Stet only accepts them in this file.
+
+// A table is fetched once, and that stops at the first rejected response. A run can't then ask
+// again, even of another table, or save without it.
+claim before history.fetch(_, _, _) inside table_joins.join_table { not history.fetch called }
+claim never uses Features.rows_as_of except [history.fetch]
+claim before table_joins.join_table(_, _, _) { table_joins.has_no_table_failed() }
+claim before io.save(_, _, _) { table_joins.has_no_table_failed() }
+
+// A crash in Python is a panic in its caller, so only the function that catches those may call it.
+claim never uses Features except [server_calls.fetch_rows]
+
+// What's saved first is the training file, and no label in it is joined to itself.
+claim before io.save(_, text, _) { io.save called or run_rules.is_training_file(text) }
+claim before io.save(_, _, _) { run_rules.were_labels_not_served() }
+
+// The report is given once that file is saved. It's printed once, and only the command-line parser
+// prints anything else.
+claim before io.write_stdout(text) { io.save returned _ and run_rules.gives_report(text) }
+claim before io.write_stdout(_) { io.write_stdout never called }
+claim never uses Stdout except [io.write_stdout, cli.read, cli.report]
+
+// The only changes to files are an atomic save of --out and then, if that succeeded, one of
+// --report. Both come before anything is printed.
+claim never uses files except [files.read, io.save]
+claim before io.save(path, _, _) { run_rules.is_next_output(path) }
+
+claim before io.save(_, _, _) {
+  io.save.calls.size <= 1 and io.save never failed and io.write_stdout never called
 }

@@ -1,6 +1,5 @@
-// What a whole run promises about the training file and the report. main.stet states these as rules
-// on the calls that write them. They follow each label from the text that was read to what's
-// written.
+// What a whole run promises about the training file and the report. run_rules.stet ties these to
+// the calls that write them. They follow each label from the text that was read to what's written.
 import csv
 import io
 import time

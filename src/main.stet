@@ -14,6 +14,7 @@ import ./label_input
 import ./listings
 import ./outputs
 import ./promises
+import ./report
 import ./run_rules
 import ./server_calls
 import ./table_joins
@@ -39,14 +40,14 @@ fn run(options: Options) {
   outputs.check_all(options)
   io.save(options.out.path(), text)
 
-  report = training.report(input.file.labels, joined, noticed)
+  whole_report = report.whole(input.file.labels, joined, noticed)
   if options.report is some(report_file) {
     // That save took time. And on a disk that ignores case, only now can a clash with it be seen.
     outputs.check_report(report_file.path(), options)
-    io.save(report_file.path(), report)
-    io.write_stdout(training.summary(joined, noticed))
+    io.save(report_file.path(), whole_report)
+    io.write_stdout(report.summary(joined, noticed))
   } else {
-    io.write_stdout(report)
+    io.write_stdout(whole_report)
   }
 }
 

@@ -8,6 +8,7 @@ import ./history
 import ./join { Feature, Joined }
 import ./labels { Label, LabelFile }
 import ./listings { Listing }
+import ./report
 import ./tables { Table }
 import ./training
 import ./warnings
@@ -73,14 +74,14 @@ pub spec fn is_listing_of(listing: Listing, joined: [Joined], snapshot_folder: P
 pub spec fn is_report(text: [u8], file: LabelFile, joined: [Joined], listing: Listing) -> Bool {
   any warnings.for_inputs(_, _) returned noticed {
     warnings.are_for_inputs(noticed, file, listing)
-      and training.is_report_of(text, file.labels, joined, noticed)
+      and report.is_report_of(text, file.labels, joined, noticed)
   }
 }
 
 // True if `text` has all of that report's warnings and counts, and nothing else.
 pub spec fn is_summary(text: [u8], file: LabelFile, joined: [Joined], listing: Listing) -> Bool {
   any warnings.for_inputs(_, _) returned noticed {
-    warnings.are_for_inputs(noticed, file, listing) and text == training.summary_of(joined, noticed)
+    warnings.are_for_inputs(noticed, file, listing) and text == report.summary_of(joined, noticed)
   }
 }
 

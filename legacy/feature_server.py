@@ -4,6 +4,7 @@ A snapshot is a CSV file with the columns `entity` and `time`, and one for each 
 whole nanoseconds since 1970 once they have been read.
 """
 import bisect
+import collections
 import contextlib
 import csv
 import datetime
@@ -25,6 +26,9 @@ TIME_PATTERN = re.compile(
 
 # By default the csv module refuses a cell of over 128 KB, such as a long embedding.
 csv.field_size_limit(2**31 - 1)
+
+# A file that rows were taken from. Its stat says which file that was, whatever its name leads to later.
+Snapshot = collections.namedtuple("Snapshot", ["name", "ends_in_line_feed", "stat"])
 
 
 class SnapshotError(Exception):
@@ -95,7 +99,7 @@ class TableVersion:
 
     def __init__(self, folder):
         self.folder = folder
-        self.stats = {}
+        self._stats = {}
         self._checksums = {}  # For writes that no stat shows: through a mapping, or within a clock tick.
         with blaming(folder):
             self._descriptor = os.open(folder, os.O_RDONLY | os.O_DIRECTORY)
@@ -110,7 +114,7 @@ class TableVersion:
             os.close(self._descriptor)
 
     def find_snapshots(self):
-        """Returns their names, in order."""
+        """Returns the name and the stat of each, in the order of their names."""
         # An export could add one file and rewrite another between the listing and the stats, so the
         # folder is listed until it has nothing new.
         seen = set()
@@ -119,10 +123,10 @@ class TableVersion:
             for name in sorted(names):
                 self._add_if_snapshot(name)
 
-        if not self.stats:
+        if not self._stats:
             raise SnapshotError(f"{self.folder}: there are no .csv files in it")
-        self._checksums = {name: self._checksum(name) for name in sorted(self.stats)}
-        return sorted(self.stats)
+        self._checksums = {name: self._checksum(name) for name in sorted(self._stats)}
+        return sorted(self._stats.items())
 
     def path(self, name):
         return os.path.join(self.folder, name)
@@ -137,12 +141,12 @@ class TableVersion:
         with blaming(self.path(name)):
             try:
                 with open(name, opener=opener, **options) as file:
-                    self._check_stat(name, self.stats[name], os.fstat(file.fileno()))
+                    self._check_stat(name, self._stats[name], os.fstat(file.fileno()))
                     yield file
             except FileNotFoundError as error:
                 raise TableChanged(self.path(name)) from error
             except OSError:  # Something that can't be opened may have taken its place.
-                self._check_stat(name, self.stats[name], stat_or_none(name, dir_fd=self._descriptor))
+                self._check_stat(name, self._stats[name], stat_or_none(name, dir_fd=self._descriptor))
                 raise
 
     def _csv_names(self):
@@ -164,7 +168,7 @@ class TableVersion:
                 raise
 
         if stat.S_ISREG(status.st_mode):
-            self.stats[name] = status
+            self._stats[name] = status
         elif not stat.S_ISDIR(status.st_mode):
             raise SnapshotError(f"{self.path(name)}: it isn't a regular file")
 
@@ -193,18 +197,16 @@ class FeatureServer:
 
     def __init__(self, folder):
         self.feature_names = None
-        self.snapshots = []  # The name of each file that was read, and whether it ended in a line feed.
-        tables = {}
+        self.snapshots = []
+        rows_by_entity = {}  # For each entity, a dict from time to values.
         with TableVersion(folder) as version:
-            for name in version.find_snapshots():
+            for name, status in version.find_snapshots():
                 with version.open(name, encoding="utf-8-sig", newline="") as file:
-                    ends_in_line_feed = self._load_file(version.path(name), file, tables)
-                self.snapshots.append((name, ends_in_line_feed))
-
-        self.stats = version.stats  # By name. They say which files those were.
+                    ends_in_line_feed = self._load_file(version.path(name), file, rows_by_entity)
+                self.snapshots.append(Snapshot(name, ends_in_line_feed, status))
 
         # For each entity, its (time, values) pairs from oldest to newest.
-        self._histories = {entity: sorted(table.items()) for entity, table in tables.items()}
+        self._histories = {entity: sorted(rows.items()) for entity, rows in rows_by_entity.items()}
 
     def rows_as_of(self, requests):
         """Takes a dict from entity to time, and yields each entity's rows up to and including that time.
@@ -217,7 +219,7 @@ class FeatureServer:
             for time, values in history[:end]:
                 yield entity, time, values
 
-    def _load_file(self, path, file, tables):
+    def _load_file(self, path, file, rows_by_entity):
         """Returns whether what it read ended in a line feed."""
         line = 1  # Where the current row starts. The reader only knows where it ends.
         last_text = ""
@@ -235,14 +237,14 @@ class FeatureServer:
                 line = reader.line_num + 1
 
         try:
-            self._load_rows(rows_of(csv.reader(lines_of(file), strict=True)), tables)
+            self._load_rows(rows_of(csv.reader(lines_of(file), strict=True)), rows_by_entity)
         except UnicodeDecodeError as error:
             raise SnapshotError(f"{path}: it isn't UTF-8") from error
         except (csv.Error, SnapshotError) as error:
             raise SnapshotError(f"{path}: line {line}: {error}") from error
         return last_text.endswith("\n")
 
-    def _load_rows(self, rows, tables):
+    def _load_rows(self, rows, rows_by_entity):
         header = next(rows, [])
         entity_column, time_column, *feature_columns = self._find_columns(header)
         for cells in rows:
@@ -256,7 +258,7 @@ class FeatureServer:
                 raise SnapshotError("expected a time such as 2026-03-01T09:30:00Z")
 
             values = tuple([cells[column] for column in feature_columns])
-            if tables.setdefault(entity, {}).setdefault(time, values) != values:
+            if rows_by_entity.setdefault(entity, {}).setdefault(time, values) != values:
                 raise SnapshotError(f"{entity!r} already has different values at {cells[time_column]}")
 
     def _find_columns(self, header):

@@ -35,10 +35,9 @@ class Server:
         return self._server.feature_names
 
     def snapshots(self):
-        stats = self._server.stats
         return [
-            Snapshot(os.fsencode(name), ends_in_line_feed, as_int(stats[name].st_dev), as_int(stats[name].st_ino))
-            for name, ends_in_line_feed in self._server.snapshots
+            Snapshot(os.fsencode(name), ends_in_line_feed, as_int(stat.st_dev), as_int(stat.st_ino))
+            for name, ends_in_line_feed, stat in self._server.snapshots
         ]
 
     def rows_as_of(self, requests):

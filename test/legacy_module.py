@@ -70,8 +70,8 @@ class Serving(unittest.TestCase):
         for start, rest, ends_in_line_feed in [(f"a,{T1},12", "0.50\n", False), (f"a,{T1},12\n", "b,19", True)]:
 
             class Overtaken(FeatureServer):
-                def _load_rows(self, rows, tables):
-                    super()._load_rows(rows, tables)
+                def _load_rows(self, rows, rows_by_entity):
+                    super()._load_rows(rows, rows_by_entity)
                     path.write_text(HEADER + start + rest)
 
             with self.subTest(start), tempfile.TemporaryDirectory() as folder:
@@ -80,7 +80,8 @@ class Serving(unittest.TestCase):
                 server = FeatureServer(folder)
                 self.assertRaisesRegex(SnapshotError, "1.csv: it changed", Overtaken, folder)
                 self.assertEqual(list(server.rows_as_of({"a": 1})), [("a", 1, ("12",))])
-                self.assertEqual(server.snapshots, [("1.csv", ends_in_line_feed)])
+                [snapshot] = server.snapshots
+                self.assertEqual((snapshot.name, snapshot.ends_in_line_feed), ("1.csv", ends_in_line_feed))
 
     def test_a_cell_can_be_long(self):
         cell = "9" * 200_000

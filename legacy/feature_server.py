@@ -64,12 +64,17 @@ def blaming(path):
         raise SnapshotError(f"{path}: {error.strerror}") from error
 
 
+def refuse_link_out(folder, name):
+    """Raises SnapshotError if this entry of the folder is a link that leads out of it."""
+    top = os.path.realpath(folder)
+    if os.path.commonpath([top, os.path.realpath(os.path.join(top, name))]) != top:
+        raise SnapshotError(f"{os.path.join(folder, name)}: it's a link that leads out of the folder")
+
+
 def path_inside(folder, name):
     """Returns the path of an entry in the folder. A link can't lead out of the folder."""
-    path, top = os.path.join(folder, name), os.path.realpath(folder)
-    if os.path.commonpath([top, os.path.realpath(os.path.join(top, name))]) != top:
-        raise SnapshotError(f"{path}: it's a link that leads out of the folder")
-    return path
+    refuse_link_out(folder, name)
+    return os.path.join(folder, name)
 
 
 def stat_or_none(path, **options):
@@ -80,7 +85,10 @@ def stat_or_none(path, **options):
 
 
 def is_untouched(before, after):
-    """Returns whether two stats are of one file, with no sign of a write between them."""
+    """Returns whether two stats are of one file, with no sign of a write between them. Either may be None."""
+    if before is None or after is None:
+        return False
+
     contents = operator.attrgetter("st_dev", "st_ino", "st_size", "st_mtime_ns")
     if contents(after) != contents(before):
         return False
@@ -141,12 +149,12 @@ class TableVersion:
         with blaming(self.path(name)):
             try:
                 with open(name, opener=opener, **options) as file:
-                    self._check_stat(name, self._stats[name], os.fstat(file.fileno()))
+                    self._check_stat(name, os.fstat(file.fileno()))
                     yield file
             except FileNotFoundError as error:
                 raise TableChanged(self.path(name)) from error
             except OSError:  # Something that can't be opened may have taken its place.
-                self._check_stat(name, self._stats[name], stat_or_none(name, dir_fd=self._descriptor))
+                self._check_stat(name, stat_or_none(name, dir_fd=self._descriptor))
                 raise
 
     def _csv_names(self):
@@ -157,20 +165,33 @@ class TableVersion:
     def _add_if_snapshot(self, name):
         """Only a subfolder is ignored. Anything else that can't be served is refused, since skipping
         it could leave a label with a stale feature."""
-        entry = stat_or_none(name, dir_fd=self._descriptor, follow_symlinks=False)
         with blaming(self.path(name)):
-            try:
-                if entry is None or stat.S_ISLNK(entry.st_mode):
-                    path_inside(self.folder, name)
-                status = os.stat(name, dir_fd=self._descriptor)
-            except FileNotFoundError:  # It's a broken link if it's still there.
-                self._check_stat(name, entry, stat_or_none(name, dir_fd=self._descriptor, follow_symlinks=False))
-                raise
+            status = self._stat_of_target(name)
 
         if stat.S_ISREG(status.st_mode):
             self._stats[name] = status
         elif not stat.S_ISDIR(status.st_mode):
             raise SnapshotError(f"{self.path(name)}: it isn't a regular file")
+
+    def _stat_of_target(self, name):
+        """Returns the stat of an entry, or if it's a link, of what that leads to inside the folder."""
+        entry = self._stat_of_entry(name)
+
+        # An entry that has gone since the listing could be back, as a link, by the time that it's followed.
+        may_be_link = entry is None or stat.S_ISLNK(entry.st_mode)
+        if may_be_link:
+            refuse_link_out(self.folder, name)
+
+        try:
+            return os.stat(name, dir_fd=self._descriptor)
+        except FileNotFoundError as error:
+            is_broken_link = is_untouched(entry, self._stat_of_entry(name))
+            if is_broken_link:
+                raise
+            raise TableChanged(self.path(name)) from error
+
+    def _stat_of_entry(self, name):
+        return stat_or_none(name, dir_fd=self._descriptor, follow_symlinks=False)
 
     def _checksum(self, name):
         checksum = 0
@@ -179,8 +200,8 @@ class TableVersion:
                 checksum = zlib.crc32(piece, checksum)
         return checksum
 
-    def _check_stat(self, name, before, after):
-        if before is None or after is None or not is_untouched(before, after):
+    def _check_stat(self, name, status_now):
+        if not is_untouched(self._stats[name], status_now):
             raise TableChanged(self.path(name))
 
     def _check_unchanged(self):

@@ -213,6 +213,28 @@ class TableVersion:
                 raise TableChanged(self.path(name))
 
 
+class RowReader:
+    """Reads a CSV file's rows, and keeps track of how far it has got."""
+
+    def __init__(self, file):
+        self._file = file
+        self.row_start = 1  # The number of the current row's first line. The csv module only knows its last.
+        self.last_line = ""
+
+    def rows(self):
+        """Yields the cells of each row, and skips blank lines."""
+        parser = csv.reader(self._lines(), strict=True)
+        for cells in parser:
+            if cells:
+                yield cells
+            self.row_start = parser.line_num + 1
+
+    def _lines(self):
+        for line in self._file:
+            self.last_line = line
+            yield line
+
+
 class FeatureServer:
     """Loads one version of every snapshot. Nothing changes after that, so threads can share a server."""
 
@@ -242,28 +264,14 @@ class FeatureServer:
 
     def _load_file(self, path, file, rows_by_entity):
         """Returns whether what it read ended in a line feed."""
-        line = 1  # Where the current row starts. The reader only knows where it ends.
-        last_text = ""
-
-        def lines_of(file):
-            nonlocal last_text
-            for last_text in file:
-                yield last_text
-
-        def rows_of(reader):
-            nonlocal line
-            for cells in reader:
-                if cells:
-                    yield cells
-                line = reader.line_num + 1
-
+        reader = RowReader(file)
         try:
-            self._load_rows(rows_of(csv.reader(lines_of(file), strict=True)), rows_by_entity)
+            self._load_rows(reader.rows(), rows_by_entity)
         except UnicodeDecodeError as error:
             raise SnapshotError(f"{path}: it isn't UTF-8") from error
         except (csv.Error, SnapshotError) as error:
-            raise SnapshotError(f"{path}: line {line}: {error}") from error
-        return last_text.endswith("\n")
+            raise SnapshotError(f"{path}: line {reader.row_start}: {error}") from error
+        return reader.last_line.endswith("\n")
 
     def _load_rows(self, rows, rows_by_entity):
         header = next(rows, [])

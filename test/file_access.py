@@ -62,6 +62,12 @@ class Snapshots(Case):
         os.mkfifo("s/2.csv")
         self.assert_refused("", 1, "s/2.csv: it isn't a regular file")
 
+    @unittest.skipUnless(os.path.isdir("/dev/shm"), "there's no /dev/shm")
+    def test_the_folder_cannot_be_in_shared_memory(self):
+        result = bridge(snapshots="/dev/shm")
+        self.assertEqual((result.exit_code, result.printed, os.path.exists("o.csv")), (2, "", False))
+        self.assertIn("which is in /dev, /proc or /sys", result.errors)
+
 
 class FolderNames(Case):
     REFUSAL = "the snapshot folder's name has a line break in it, so the feature server can't be given it"

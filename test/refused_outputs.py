@@ -92,6 +92,14 @@ class StandardOutput(Case):
         self.assertEqual(read("log.txt"), "earlier steps\n")
 
 
+class Pipes(Case):
+    def test_neither_can_be_a_named_pipe(self):
+        os.mkfifo("pipe")
+        message = "pipe: it's a pipe, a socket or a device that can't be used here"
+        self.assert_refused("", 1, message, out="pipe")
+        self.assert_refused("--report pipe", 1, message, out=os.devnull)  # It's only found after the first save.
+
+
 class DuringTheRun(Case):
     def test_neither_can_become_a_link_to_a_file_that_is_in_use(self):
         for link, target, options, message in [

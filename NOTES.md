@@ -1,47 +1,37 @@
 # Notes
 
 ## Rules that must always hold
-1. An event never sees a feature from after its own time, or from another entity.
-2. From each table, an event gets the latest row that was known at its time, unless that row has
-   expired. A row is known from its stamp plus the table's delay.
+1. From each table, an event gets the latest row of its own entity that was known at its time,
+   unless that row has expired, and it never sees any other. A row is known from its stamp plus the
+   table's delay, and has expired once its stamp is older than the table's maximum age.
+2. Each table's cells are those that a run on it alone would give.
 3. No label is dropped, changed or moved, whichever tables lack it. Where it has no values, it's
-   marked missing or expired and reported, and the exit code is still 0.
+   marked missing or expired, and the exit code is still 0. The report has every such label and
+   table, in order, and ends with the right counts.
 4. A response is rejected as it arrives if it has a row stamped after the requested time, or if its
-   rows aren't in entity-then-time order. That ends the run, and nothing is written.
+   rows aren't in entity-then-time order. That ends the run.
 5. A run never leaves half a training file or half a report file, and never overwrites its own
-   inputs.
+   inputs. One that stops on a bad option, a bad input or a rejected response creates or changes
+   neither file.
 6. The Python module can read the snapshot folder, and none of the team's other files, as long as
    they're outside the system's folders, such as all of /usr, which stay readable.
-7. When a run succeeds, everything directly in the snapshot folder or in a table's folder was read,
-   is hidden, or is named in the report.
-8. No input that ends without a line break is used without the report saying so.
-9. The report has every label and table with no values, in order, and ends with the right counts.
-10. No label gets a value before its table's delay has passed, or one that's older than its table's
-    maximum age.
-11. Each table's cells are those that a run on it alone would give.
-12. With no `--table`, `--delay` or `--max-age`, nothing has a table's prefix, nothing expires, and
-    those options cost no time.
-13. With `--report`, exit code 0 means that its file holds the whole report, byte for byte what the
-    run would print without the option.
-14. Every warning and count is printed, with or without `--report`. With it, nothing else is.
-15. A run that stops on a bad option, a bad input or a rejected response doesn't create or change
-    the report file.
-16. A change made while a table is read never gives a training file that mixes two versions of it.
-    README.md lists the changes that can't be seen.
-17. The labels file is never used as a snapshot.
-18. A repeated option never silently replaces the first.
+7. When a run succeeds, its report names each input that ended without a line break, and everything
+   directly in the snapshot folder or in a table's folder that wasn't read and isn't hidden.
+8. Every warning and count is printed. With `--report`, nothing else is, and exit code 0 means that
+   its file holds the whole report, byte for byte what the run would print without the option.
+9. A change made while a table is read never gives a training file that mixes two versions of it.
+   README.md lists the changes that can't be seen.
+10. The labels file is never used as a snapshot.
+11. A repeated option never silently replaces the first. A second delay or age for the same table,
+    or for all, is refused even if it's the same as the first.
 
 ## Other rules
 - A label gets one whole row of each table. An empty cell in that row isn't filled in from an older
   row.
 - A table is refused if two rows disagree about one entity at one time, since choosing the newer
   file could leak a correction that was made after the event. Exact repeats are fine.
-- The server is trusted to serve every row, with its true stamp. If it leaves one out, a label gets
-  a stale feature, and if it backdates one, a later value leaks.
-- The server has no time limit, so one that hangs has to be interrupted.
 - Entities match exactly, with no trimming or change of case, and are ordered by their UTF-8 bytes.
 - Two rows in a response with the same entity and time count as out of order.
-- A table with no maximum age never expires, however long before the label a row was stamped.
 - The server is asked for rows as of the label's own time, and the bridge applies the delay. So a
   row that's stamped by then but not yet known is passed over, and doesn't get its response
   rejected.
@@ -55,7 +45,6 @@
 - A snapshot can't be a link that leads out of its own table's folder, even to another table's.
 - Table names match exactly, so `Orders` isn't `orders`. One that begins with a dash has to be
   joined to its option, as in `--table=-old`.
-- A second delay or age is refused even if it's the same as the first.
 - A time is refused if it has no offset, is only a date, is a leap second or has more than nine
   decimal places, since guessing or rounding could leak. A snapshot's year can't be 0000.
 - An offset can also be written as +0530 or +05, and a space can stand for the `T`.
@@ -66,19 +55,13 @@
   broken link or a link that leads out of the folder.
 - An entry counts as read only if it was read as a snapshot or a table, under its own name. So a
   link's target can get a warning, and so can a labels file that's kept in the folder.
-- Folders are listed for the warnings just before the save, so a snapshot that arrived too late to
-  be read is named too. One that's replaced under the same name after it was read isn't.
 - A snapshot counts as the labels file if it's the file that the labels were read from, or the one
   that `--labels` names once its table has loaded.
 - In a warning's name, each sequence of bytes that isn't UTF-8 is shown as one U+FFFD.
 - Features are written in the column order of the snapshot whose name sorts first.
 - A run is refused if the training file would have two columns with the same name.
-- `--out` and `--report` can't be the labels file, inside the snapshot folder or the same file as
-  each other, even by way of a link. Nor can either be standard output. Those are exit 1, with
-  nothing saved. A device such as a terminal or /dev/null keeps nothing, so it can be shared.
-- Cells are written as they were read, even ones that a spreadsheet would run as formulas.
-  `feature_time` is in UTC, and lines end in LF.
-- The training file is saved first, then the report file, and printing comes last. What was saved
-  stays if a later step fails, so a run that fails or is killed can leave the new training file
-  beside the old report.
+- Cells are written as they were read, even ones that a spreadsheet would run as formulas. Lines
+  end in LF.
+- What was saved stays if a later step fails, so a run that fails or is killed can leave the new
+  training file beside the old report.
 - The report file's folder isn't created. If it's missing, that's only found at the save.

@@ -240,6 +240,7 @@ and src/promises.stet. `stet prove` checks them.
 - **Keeping files safe.** In simulations, a kill, a power loss or a failing disk leaves each output
   as the old file or the whole new one. Other tests check that no link gets an output past the check
   for an input, and that one file given as both outputs is refused before anything is saved. Labels
-  that are a snapshot are noticed through any link, even if they're moved or replaced during the run.
+  that are a snapshot are noticed through any link, even if they're moved or replaced during the
+  run.
 - **Speed.** A run is tested to stay quick with 200,000 features, label columns, entities or rows
   for one entity, with 20,000 snapshots or files that aren't read, and with 5,000 tables.
